@@ -1,0 +1,20 @@
+# Notes
+
+## Open questions
+- The spec doesn't say how small a ward is. Here the city is 6 by 6 blocks, and a map has 12 wards
+  of 2 to 4 blocks, which make 6 districts. So districts may differ in population.
+- The spec doesn't say when the duel ends, or who wins it. Here it's two elections, so that each
+  side draws once, and the side with more seats over both wins.
+
+## Rules that always hold
+1. Every block belongs to exactly one ward, and every ward is in one piece.
+2. A map is accepted only if its wards can all be paired, and a lawful map is never refused.
+3. Every district is two wards that share a border, and every ward is in exactly one district.
+4. Moving never adds or loses a voter of either party, and people move only as the trends said.
+5. Every voter is counted once, in the district where they wake up.
+6. Each seat goes to the party with more votes there, and a tie leaves it vacant.
+7. The computer plays by the same rules as I do, and knows no more about the night.
+
+## Other rules
+- Blocks that meet only at a corner don't touch.
+- A household is one voter, who always votes, and never changes party.
