@@ -1,0 +1,3 @@
+# Wards That Drift Overnight
+
+A boundary duel for the terminal, as SPEC.md describes.

@@ -1,0 +1,74 @@
+// The two parties, and where their voters live.
+import random { Rng }
+import ./grid { Block, all_blocks, block_count }
+
+pub table Party | title: Str | singular: Str {
+  otters        | "Otters"   | "Otter"
+  wrens         | "Wrens"    | "Wren"
+}
+
+pub fn Party.rival(self) -> Party {
+  if self == :otters { :wrens } else { :otters }
+}
+
+// The voters of a block, a district or the whole city. Each household is one voter.
+pub data Votes { otters: Size = 0, wrens: Size = 0 }
+
+pub fn Votes.of(self, party: Party) -> Size {
+  if party == :otters { @otters } else { @wrens }
+}
+
+pub fn Votes.lead(self, party: Party) -> Int { @of(party) - @of(party.rival()) }
+pub fn Votes.total(self) -> Int { @otters + @wrens }
+
+pub fn Votes.add(edit self, party: Party, change: Int) {
+  if party == :otters { @otters += change } else { @wrens += change }
+}
+
+pub data City { blocks: [Votes; block_count] }
+
+pub fn City.votes(self) -> Votes {
+  Votes { otters: @blocks.sum(votes => votes.otters), wrens: @blocks.sum(votes => votes.wrens) }
+}
+
+// Neither party starts with a lead of more than this, out of about 540 votes.
+const widest_lead = 12
+
+// Makes a closely divided city, in which each party has neighborhoods of its own.
+pub fn City.generate(edit rng: Rng) -> City {
+  centers = rng.sample(all_blocks, 4)
+  var city = City { blocks: [Votes {}; block_count] }
+  for block in all_blocks {
+    households = rng.between(13, 17)
+    lean = pull(centers[..2], block) - pull(centers[2..], block) + rng.between(-2, 2)
+    otters = (households / 2 + lean).clamp(2, households - 2)
+    city.blocks[block] = Votes { otters, wrens: households - otters }
+  }
+
+  city.even_out(edit rng)
+  city
+}
+
+// Returns how many households the nearest of a party's strongholds wins over in this block.
+fn pull(strongholds: [Block], block: Block) -> Int {
+  strongholds.map(center => max(4 - grid.distance(center, block), 0)).max() else 0
+}
+
+// Gives households of the leading party to the other, until the race is close.
+fn City.even_out(edit self, edit rng: Rng) {
+  while @votes().lead(:otters).abs() > widest_lead {
+    leader: Party = if @votes().lead(:otters) > 0 { :otters } else { :wrens }
+    edit votes = @blocks[rng.below(block_count)]
+    if votes.of(leader) > 2 {
+      votes.add(leader, -1)
+      votes.add(leader.rival(), 1)
+    }
+  }
+}
+
+test "a new city is close, and both parties live in every block" (seed: Int) {
+  var rng = random.new(seed)
+  city = City.generate(edit rng)
+  expect city.votes().lead(:otters).abs() <= 12
+  expect city.blocks.all(votes => 13 <= votes.total() <= 17 and min(votes.otters, votes.wrens) >= 2)
+}
