@@ -23,6 +23,14 @@ pub fn distance(a: Block, b: Block) -> Int {
   (row_of(a) - row_of(b)).abs() + (column_of(a) - column_of(b)).abs()
 }
 
+// Blocks touch along a side, and never at a corner or around the city's edge.
+pub fn touches(a: Block, b: Block) -> Bool {
+  claim result
+    == ((a - b).abs() == side or (b == a + 1 and b % side != 0) or (a == b + 1 and a % side != 0))
+
+  distance(a, b) == 1
+}
+
 pub fn column_name(column: Int) -> Char { Char(column_letters[column]) }
 pub fn block_name(block: Block) -> Text { "{column_name(column_of(block))}{row_of(block) + 1}" }
 

@@ -1,0 +1,7 @@
+// Layouts and cities that the tests of several modules share.
+import ./wards { Layout }
+
+pub fn layout_of(letters: Str) -> Layout { Layout.parse(letters) else panic("not a layout") }
+
+// Two columns of six wards each.
+pub fn ladder() -> Layout { layout_of("AAABBB CCCDDD EEEFFF GGGHHH IIIJJJ KKKLLL") }
