@@ -1,0 +1,56 @@
+// Maps and districts that keep the rules. Only this module can make them, and an election can be
+// held on nothing else, whether the player or the computer drew it.
+import ./pairs { Pairs }
+import ./wards { Layout, Ward, are_neighbors, fewest_blocks, is_connected, most_blocks, ward_count }
+
+pub spec fn has_lawful_shape(layout: Layout, ward: Ward) -> Bool {
+  2 <= layout.ward_of.count_of(ward) <= 4 and is_connected(layout, ward)
+}
+
+// Every ward is paired with another that it shares a border with.
+pub spec fn is_pairing(layout: Layout, pairs: Pairs) -> Bool {
+  every ward: Ward { are_neighbors(layout, ward, pairs.partner[ward]) }
+}
+
+// A map that has been accepted, with every way to pair its wards.
+pub type WardMap { pub readonly layout: Layout, pub readonly pairings: List<Pairs> }
+  claim every ward: Ward { has_lawful_shape(@layout, ward) }
+  claim every pairs: Pairs { @pairings.has(pairs) == is_pairing(@layout, pairs) }
+  claim @pairings.size > 0
+
+pub type MapFault = wrong_size(ward: Ward, blocks: Size) | in_pieces(Ward) | cannot_be_paired
+
+pub fn shape_fault(layout: Layout, ward: Ward) -> MapFault? {
+  claim (result is none) == has_lawful_shape(layout, ward)
+
+  size = layout.blocks_of(ward).size
+  if size < fewest_blocks or size > most_blocks { return :wrong_size(ward, size) }
+  if layout.is_in_one_piece(ward) { none } else { :in_pieces(ward) }
+}
+
+// Fails with the first fault that it finds.
+pub fn WardMap.accept(layout: Layout) -> WardMap {
+  claim succeeds
+    == ((every ward: Ward { has_lawful_shape(layout, ward) })
+      and (any pairs: Pairs { is_pairing(layout, pairs) }))
+  claim if succeeds { result.layout == layout }
+
+  for ward in 0..ward_count {
+    if shape_fault(layout, ward) is some(fault) { fail fault }
+  }
+
+  pairings = Pairs().completions(layout.borders())
+  if pairings.is_empty() { fail MapFault.cannot_be_paired }
+  WardMap { layout, pairings }
+}
+
+// A map whose wards have been paired. Each pair is a district, which has one seat.
+pub type Districts { pub readonly map: WardMap, pub readonly pairs: Pairs }
+  claim is_pairing(@map.layout, @pairs)
+
+pub fn WardMap.districts(self, pairs: Pairs) -> Districts? {
+  claim (result is not none) == is_pairing(@layout, pairs)
+  claim if result is some(districts) { districts.map == self and districts.pairs == pairs }
+
+  if @pairings.has(pairs) { Districts { map: self, pairs } } else { none }
+}
