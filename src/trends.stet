@@ -1,0 +1,83 @@
+// The trends that are posted before a map is drawn, and the night in which households follow them.
+import random { Rng }
+import ./city { City, Party }
+import ./grid { Block, all_blocks }
+
+pub table Lure | text: Str {
+  flats        | "new flats"
+  tram         | "the tram stop"
+  rents        | "lower rents"
+  school       | "a good school"
+  market       | "the night market"
+  gardens      | "garden plots"
+  jobs         | "work at the mill"
+}
+
+// Some of a party's households will move. Each number from `fewest` to `most` is equally likely.
+pub data Trend { party: Party, from: Block, to: Block, fewest: Size, most: Size, lure: Lure }
+  where fewest <= most
+
+const trends_per_party = 2
+
+// Posts a night's trends. No two of them name the same block, and none can move more households
+// than there are.
+pub fn post(city: City, edit rng: Rng) -> List<Trend> {
+  var trends = List<Trend>(), unused = copy all_blocks
+  for turn, lure in rng.sample(Lure.all, 2 * trends_per_party) {
+    party: Party = if turn < trends_per_party { :otters } else { :wrens }
+
+    // People leave the blocks where their party is crowded, and go far enough to change district.
+    crowded = unused.sorted_by(block => -city.blocks[block].of(party))
+    from = crowded[rng.below(10)]
+    to = rng.choice(unused.filter(block => 2 <= grid.distance(from, block) <= 4))
+      else panic("every block has at least 12 others at that distance")
+    unused.retain(block => block != from and block != to)
+
+    most = min(rng.between(6, 9), city.blocks[from].of(party))
+    trends.push(Trend { party, from, to, fewest: max(most - rng.between(4, 6), 0), most, lure })
+  }
+
+  trends
+}
+
+// How many households followed a trend.
+pub data Move { trend: Trend, households: Size }
+
+pub fn roll(trends: [Trend], edit rng: Rng) -> List<Move> {
+  claim result.size == trends.size
+  claim every i, move in result {
+    move.trend == trends[i] and trends[i].fewest <= move.households <= trends[i].most
+  }
+
+  trends.map(trend => Move { trend, households: rng.between(trend.fewest, trend.most) })
+}
+
+// Returns how many of a party's households a move brings to a block, less those that it takes away.
+pub spec fn arrivals(move: Move, party: Party, block: Block) -> Int {
+  if move.trend.party != party { return 0 }
+  (if move.trend.to == block { move.households } else { 0 })
+    - (if move.trend.from == block { move.households } else { 0 })
+}
+
+// Returns the city as it is in the morning.
+pub fn after_moves(city: City, moves: [Move]) -> City {
+  // Moving never adds or loses a voter of either party.
+  claim result.blocks.sum(votes => votes.otters) == city.blocks.sum(votes => votes.otters)
+  claim result.blocks.sum(votes => votes.wrens) == city.blocks.sum(votes => votes.wrens)
+
+  // Nobody else moves.
+  claim every block: Block {
+    every party: Party {
+      result.blocks[block].of(party)
+        == city.blocks[block].of(party) + moves.sum(move => arrivals(move, party, block))
+    }
+  }
+
+  var morning = city
+  for move in moves {
+    morning.blocks[move.trend.from].add(move.trend.party, -move.households)
+    morning.blocks[move.trend.to].add(move.trend.party, move.households)
+  }
+
+  morning
+}
