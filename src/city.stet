@@ -21,6 +21,10 @@ pub fn Votes.of(self, party: Party) -> Size {
 pub fn Votes.lead(self, party: Party) -> Int { @of(party) - @of(party.rival()) }
 pub fn Votes.total(self) -> Int { @otters + @wrens }
 
+pub fn Votes.plus(self, other: Votes) -> Votes {
+  Votes { otters: @otters + other.otters, wrens: @wrens + other.wrens }
+}
+
 pub fn Votes.add(edit self, party: Party, change: Int) {
   if party == :otters { @otters += change } else { @wrens += change }
 }

@@ -1,13 +1,22 @@
 // Layouts and cities that the tests of several modules share.
 import ./city { City, Party, Votes }
 import ./grid { Block, block_count }
+import ./pairs { Pairs }
 import ./trends { Trend }
+import ./ward_map { Districts, WardMap }
 import ./wards { Layout }
 
 pub fn layout_of(letters: Str) -> Layout { Layout.parse(letters) else panic("not a layout") }
 
 // Two columns of six wards each.
 pub fn ladder() -> Layout { layout_of("AAABBB CCCDDD EEEFFF GGGHHH IIIJJJ KKKLLL") }
+
+// Each row of the city is a district.
+pub fn rungs() -> Districts {
+  var pairs = Pairs()
+  for row in 0..6 { pairs = pairs.joining(2 * row, 2 * row + 1) }
+  WardMap.accept(ladder()).districts(pairs) else panic("each row's wards are neighbors")
+}
 
 // Every ward has a lawful shape, but C, H, I and J have only three neighbors among them.
 pub const unpairable = "CCCGHH LLLGGG JJLBBE KKFAEE IKFAAA IKDDDD"
