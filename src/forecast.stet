@@ -63,3 +63,10 @@ fn spread(counts: [Int], outcomes: Int) -> List<Int> {
 
 // The nights on which the party gains a seat on its rival, less those on which it drops one.
 pub fn Forecast.edge(self) -> Int { @nights_won - @nights_lost }
+
+// How many equally likely ways the night could go.
+pub fn Outlook.night_count(self) -> Int {
+  var nights = 1
+  for trend in @trends { nights *= trend.most - trend.fewest + 1 }
+  nights
+}

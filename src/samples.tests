@@ -1,5 +1,7 @@
 // Layouts and cities that the tests of several modules share.
+import random
 import ./city { City, Party, Votes }
+import ./forecast { Outlook }
 import ./grid { Block, block_count }
 import ./pairs { Pairs }
 import ./trends { Trend }
@@ -28,4 +30,10 @@ pub fn level_city() -> City {
 
 pub fn trend_of(party: Party, from: Block, to: Block, fewest: Size, most: Size) -> Trend {
   Trend { party, from, to, fewest, most, lure: :tram }
+}
+
+pub fn outlook_of(seed: Int) -> Outlook {
+  var rng = random.new(seed)
+  city = City.generate(edit rng)
+  Outlook { city, trends: trends.post(city, edit rng) }
 }

@@ -1,0 +1,28 @@
+// The computer's two moves, at each level of skill.
+import random { Rng }
+import ./city { Party }
+import ./forecast { Outlook }
+import ./mapmaker
+import ./strategy
+import ./ward_map { Districts, WardMap }
+
+pub table Level | search_steps: Size | reads_trends: Bool {
+  easy          | 60                 | false
+  normal        | 500                | true
+  hard          | 100_000            | true
+}
+
+fn Level.view_of(self, outlook: Outlook) -> Outlook {
+  if @reads_trends { outlook } else { Outlook { ..outlook, trends: [] } }
+}
+
+pub fn draw(level: Level, outlook: Outlook, party: Party, edit rng: Rng) -> WardMap {
+  start = mapmaker.neutral_map(edit rng)
+  mapmaker.improve(level.view_of(outlook), party, start, level.search_steps, edit rng)
+}
+
+pub fn pair(level: Level, outlook: Outlook, party: Party, map: WardMap) -> Districts {
+  claim result.map == map
+
+  strategy.best_reply(level.view_of(outlook), party, map)
+}

@@ -1,0 +1,95 @@
+// Drawing maps by local search. Each step shifts a border, and the new map is judged by the pairing
+// that the other side would do best to answer it with.
+import random { Rng }
+import ./city { Party }
+import ./forecast { Outlook }
+import ./grid { Block, block_count }
+import ./strategy { Worth }
+import ./ward_map { WardMap }
+import ./wards { Layout, Ward }
+
+// The search starts out willing to lose about this many seats in a step. From 0.15 to 0.6 did about
+// as well as each other in trials.
+const first_temperature = 0.3
+
+// Returns a random map, which takes no notice of the voters.
+pub fn neutral_map(edit rng: Rng) -> WardMap {
+  strips = Layout.parse("AAABBB CCCDDD EEEFFF GGGHHH IIIJJJ KKKLLL") else panic("it's a layout")
+  var map = WardMap.accept(strips) catch _ { panic("the strips can be paired") }
+  for _ in 0..1500 {
+    if nearby_map(map, edit rng) is some(next) { map = next }
+  }
+
+  relettered(map)
+}
+
+// Tries to give a block to the ward beside it. Half of the time that ward passes on a block of its
+// own, which gets the search past wards that are full. Returns none if the result isn't lawful.
+fn nearby_map(map: WardMap, edit rng: Rng) -> WardMap? {
+  var layout = map.layout
+  receiver = try give_away(edit layout, rng.below(block_count), edit rng)
+  if rng.chance(0.5) {
+    block = rng.choice(layout.blocks_of(receiver)) else panic("the ward has just gained a block")
+    _ = give_away(edit layout, block, edit rng)
+  }
+
+  if layout == map.layout { return none }
+  WardMap.accept(layout) catch _ { return none }
+}
+
+// Returns the ward that the block went to, or none if it touches no other.
+fn give_away(edit layout: Layout, block: Block, edit rng: Rng) -> Ward? {
+  across = grid.all_blocks.filter(
+    other => grid.touches(block, other) and layout.ward_of[other] != layout.ward_of[block]
+  )
+  layout.ward_of[block] = layout.ward_of[try rng.choice(across)]
+  layout.ward_of[block]
+}
+
+// Letters the wards in reading order, so that they're easy to find.
+fn relettered(map: WardMap) -> WardMap {
+  var layout = map.layout, seen = List<Ward>()
+  for edit ward in layout.ward_of {
+    _ = seen.push_unique(ward)
+    ward = seen.find(ward) else panic("it was just added")
+  }
+
+  WardMap.accept(layout) catch _ { panic("the letters make no difference to the rules") }
+}
+
+// Returns the lead in seats that the mapmaker can expect if its rival pairs as well as possible.
+pub fn secured_lead(outlook: Outlook, mapmaker: Party, map: WardMap) -> F64 {
+  worth = Worth.expected(outlook, mapmaker.rival(), map)
+  -F64(worth.total(strategy.best_districts(map, worth).pairs)) / F64(outlook.night_count())
+}
+
+// Returns the best map that simulated annealing finds in this many steps from `start`. Early on it
+// often accepts a worse map, to get out of a dead end, and by the end it hardly ever does.
+pub fn improve(
+  outlook: Outlook,
+  mapmaker: Party,
+  start: WardMap,
+  steps: Size,
+  edit rng: Rng,
+) -> WardMap {
+  var current = start, current_lead = secured_lead(outlook, mapmaker, start)
+  var best = start, best_lead = current_lead
+  for step in 0..steps {
+    candidate = nearby_map(current, edit rng) else continue
+    lead = secured_lead(outlook, mapmaker, candidate)
+    temperature = first_temperature * F64(steps - step) / F64(steps)
+    if lead < current_lead and not rng.chance(((lead - current_lead) / temperature).exp()) {
+      continue
+    }
+
+    if lead > best_lead {
+      best = candidate
+      best_lead = lead
+    }
+
+    current = candidate
+    current_lead = lead
+  }
+
+  relettered(best)
+}

@@ -1,0 +1,30 @@
+import ./samples { outlook_of }
+
+test "the search never returns a worse map than it was given" (seed: Int, party: Party, steps: u8) {
+  var rng = random.new(seed)
+  outlook = outlook_of(seed)
+  start = neutral_map(edit rng)
+  improved = improve(outlook, party, start, steps, edit rng)
+  expect secured_lead(outlook, party, improved) >= secured_lead(outlook, party, start)
+}
+
+test "a map's secured lead is that of the pairing that's worst for its maker" (
+  seed: Int,
+  party: Party,
+) {
+  var rng = random.new(seed)
+  outlook = outlook_of(seed)
+  map = neutral_map(edit rng)
+  leads = map.pairings.filter_map(pairs => map.districts(pairs)).map(districts => {
+    strategy.expected_seats(outlook, party, districts)
+      - strategy.expected_seats(outlook, party.rival(), districts)
+  })
+
+  worst = leads.min_by(lead => lead) else panic("a map has a pairing")
+  expect (secured_lead(outlook, party, map) - worst).abs() < 1e-9
+}
+
+test "wards are lettered in reading order" {
+  map = WardMap.accept(samples.layout_of("LLLBBB CCCAAA EEEFFF GGGHHH IIIJJJ KKKDDD"))
+  expect relettered(map).layout == samples.ladder()
+}
