@@ -1,0 +1,58 @@
+import ./samples { ladder, level_city, rungs, trend_of }
+
+test "the results name each seat's holder, and compare seats with votes" {
+  var evening = level_city()
+  evening.blocks[0].otters += 1
+  evening.blocks[6].otters += 2
+  evening.blocks[35].wrens += 30
+  morning =
+    trends.after_moves(evening, [Move { trend: trend_of(:otters, 6, 12, 1, 2), households: 2 }])
+  seats = election.count(rungs(), morning)
+
+  expect returns(seats, election.count(rungs(), evening)) == """
+    District  Otters  Wrens  Seat
+    AB            61     60  Otters
+    CD            60     60  vacant (the Otters led last night)
+    EF            62     60  Otters (it was tied last night)
+    GH            60     60  vacant
+    IJ            60     60  vacant
+    KL            60     90  Wrens
+
+    """
+  expect seats_and_votes(seats) == """
+                   Votes       Seats  Proportional  Wasted votes
+    Otters    363  48.2%    2  33.3%     2.9 seats           240
+    Wrens     390  51.8%    1  16.7%     3.1 seats           314
+    Vacant                  3  50.0%
+
+    """
+}
+
+test "a district's line has its lead, the morning's range and the chance of a win" {
+  var city = level_city()
+  city.blocks[0].otters += 3
+  outlook = Outlook { city, trends: [trend_of(:wrens, 35, 4, 1, 6)] }
+  expect prospects(outlook, :otters, ladder(), 0, 1) == "AB    +3   -3..+2   33%"
+  expect prospects(outlook, :wrens, ladder(), 0, 1) == "AB    -3   -2..+3   50%"
+  expect prospects(outlook, :otters, ladder(), 0, 0) == "A     +3       +3"
+}
+
+test "a chance is never rounded to a certainty" {
+  forecast = Forecast {
+    lead_today: 0,
+    lowest_lead: -9,
+    highest_lead: 9,
+    nights: 625,
+    nights_won: 1,
+    nights_lost: 1,
+  }
+
+  expect chance(forecast) == "<1%"
+  expect chance(Forecast { ..forecast, nights_won: 624 }) == "99%"
+}
+
+test "a trend is posted as a range, and reported as a number" {
+  trend = trend_of(:wrens, 35, 4, 1, 6)
+  expect posted_trends([trend]).ends_with("  f6 → e1  1 to 6 Wren households, for the tram stop\n")
+  expect overnight([Move { trend, households: 1 }]).ends_with("  f6 → e1  1 Wren household\n")
+}
