@@ -50,7 +50,7 @@ fn give_away(edit layout: Layout, block: Block, edit rng: Rng) -> Ward? {
 fn relettered(map: WardMap) -> WardMap {
   var layout = map.layout, seen = List<Ward>()
   for edit ward in layout.ward_of {
-    _ = seen.push_unique(ward)
+    seen.push_unique(ward)
     ward = seen.find(ward) else panic("it was just added")
   }
 
