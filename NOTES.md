@@ -4,7 +4,8 @@
 - The spec doesn't say how small a ward is. Here the city is 6 by 6 blocks, and a map has 12 wards
   of 2 to 4 blocks, which make 6 districts. So districts may differ in population.
 - The spec doesn't say when the duel ends, or who wins it. Here it's two elections, so that each
-  side draws once, and the side with more seats over both wins.
+  side draws once, and the side with more seats over both wins. If the seats are level, the side
+  that needed fewer votes wins, and if those are level too, it's a draw.
 
 ## Rules that always hold
 1. Every block belongs to exactly one ward, and every ward is in one piece.
@@ -18,3 +19,4 @@
 ## Other rules
 - Blocks that meet only at a corner don't touch.
 - A household is one voter, who always votes, and never changes party.
+- A new city's blocks have 13 to 17 households each, and neither party leads it by more than 6.

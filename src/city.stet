@@ -35,8 +35,9 @@ pub fn City.votes(self) -> Votes {
   Votes { otters: @blocks.sum(votes => votes.otters), wrens: @blocks.sum(votes => votes.wrens) }
 }
 
-// Neither party starts with a lead of more than this, out of about 540 votes.
-const widest_lead = 12
+// Neither party starts with a lead of more than this, out of about 540 votes. In trials, a lead of
+// 12 was worth too much: more than a seat over the duel.
+const widest_lead = 6
 
 // Makes a closely divided city, in which each party has neighborhoods of its own.
 pub fn City.generate(edit rng: Rng) -> City {
@@ -73,6 +74,6 @@ fn City.even_out(edit self, edit rng: Rng) {
 test "a new city is close, and both parties live in every block" (seed: Int) {
   var rng = random.new(seed)
   city = City.generate(edit rng)
-  expect city.votes().lead(:otters).abs() <= 12
+  expect city.votes().lead(:otters).abs() <= 6
   expect city.blocks.all(votes => 13 <= votes.total() <= 17 and min(votes.otters, votes.wrens) >= 2)
 }

@@ -113,3 +113,17 @@ pub fn wasted_votes(seats: [Seat], party: Party) -> Int {
     seat.votes.of(party) - needed
   })
 }
+
+// Returns who wins the duel with these seats, or none for a draw. If the seats are level, it's the
+// party that needed fewer votes for them, which offsets the head start that more voters give.
+pub fn champion(seats: [Seat]) -> Party? {
+  claim every party: Party {
+    if seats_won(seats, party) > seats_won(seats, party.rival()) { result == party }
+  }
+
+  Party.all.first_where(party => standing(seats, party) > standing(seats, party.rival()))
+}
+
+fn standing(seats: [Seat], party: Party) -> (Int, Int) {
+  (seats_won(seats, party), -votes_won(seats, party))
+}

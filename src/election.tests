@@ -18,3 +18,14 @@ test "an empty city's seats are all vacant" {
   seats = count(rungs(), City { blocks: [Votes {}; block_count] })
   expect seats.size == 6 and seats.all(seat => seat.winner is none)
 }
+
+test "more seats win the duel, and then fewer votes" {
+  var city = level_city()
+  expect champion(count(rungs(), city)) is none
+  city.blocks[0].otters += 5
+  expect champion(count(rungs(), city)) == :otters
+  city.blocks[35].wrens += 4
+  expect champion(count(rungs(), city)) == :wrens
+  city.blocks[35].wrens += 1
+  expect champion(count(rungs(), city)) is none
+}

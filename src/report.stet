@@ -129,3 +129,12 @@ pub fn seats_and_votes(seats: [Seat]) -> Text {
 
   text
 }
+
+pub fn verdict(seats: [Seat], player: Party) -> Text {
+  winner = election.champion(seats) else return "The duel is drawn, in both seats and votes.\n"
+  won = election.seats_won(seats, winner)
+  lost = election.seats_won(seats, winner.rival())
+  who = if winner == player { "You win" } else { "The {winner.title} win" }
+  how = if won == lost { ", by needing fewer votes" } else { "" }
+  "{who} the duel, {won.with_noun("seat", "seats")} to {lost}{how}.\n"
+}

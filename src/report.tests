@@ -56,3 +56,13 @@ test "a trend is posted as a range, and reported as a number" {
   expect posted_trends([trend]).ends_with("  f6 → e1  1 to 6 Wren households, for the tram stop\n")
   expect overnight([Move { trend, households: 1 }]).ends_with("  f6 → e1  1 Wren household\n")
 }
+
+test "the verdict says who won, and how" {
+  var city = level_city()
+  expect verdict(election.count(rungs(), city), :otters).starts_with("The duel is drawn")
+  city.blocks[0].otters += 5
+  expect verdict(election.count(rungs(), city), :otters) == "You win the duel, 1 seat to 0.\n"
+  city.blocks[35].wrens += 4
+  expect verdict(election.count(rungs(), city), :otters)
+    == "The Wrens win the duel, 1 seat to 1, by needing fewer votes.\n"
+}
