@@ -20,3 +20,8 @@
 - Blocks that meet only at a corner don't touch.
 - A household is one voter, who always votes, and never changes party.
 - A new city's blocks have 13 to 17 households each, and neither party leads it by more than 6.
+- Four trends are posted before each map is drawn, two for each party. Each number of households in
+  a trend's range is equally likely. The second election starts from where people moved to.
+- A draft may break the rules until it's handed in. A line with a mistake in it changes nothing.
+- A seed fixes the city, the trends and the nights, whatever the other options and moves are.
+- The end of the input leaves the duel, as `quit` does, with exit code 0. Nothing is saved.

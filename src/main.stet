@@ -1,22 +1,42 @@
 // The command line, and all of the game's input and output.
 import cli
-import random
-import ./city { City }
-import ./grid
+import io
+import ./city { Party }
+import ./computer { Level }
+import ./duel { Duel, Role, Setup }
 
 // Wards That Drift Overnight: a boundary duel against the computer.
 data Options {
-  seed: Size?,  // play city number N again
+  party: Party = :otters,  // the party that you lead
+  level: Level = :normal,  // how well the computer plays
+  first: Role = :pair,     // your role in the first election
+  seed: Size?,             // play city number N, and not a random one
 }
 
-Options is cli.Cli { seed as "--seed N" }
+Options is cli.Cli {
+  party as "--party", level as "--level", first as "--first", seed as "--seed N"
+}
 
 fn main() -> u8 {
   options = cli.read<Options>("wards") catch e { return cli.report(e) }
-  var rng = random.new(options.seed else Random.below(100_000))
-  for row in City.generate(edit rng).blocks.chunks(grid.side) {
-    Console.print(row.map(votes => "{votes.otters}:{votes.wrens}".pad_start(7)).join(""))
+  seed = options.seed else Random.below(100_000)
+  play(Setup {
+    seed,
+    player: options.party,
+    level: options.level,
+    first_role: options.first,
+  }) catch e {
+    return io.report(1, "wards: {e}")
   }
 
   0
+}
+
+fn play(setup: Setup) {
+  var duel = Duel(setup), input = io.stdin()
+  Console.print(duel.opening())
+  while not duel.is_over() {
+    line = input.read_line()?.utf8_lossy() else "quit"
+    Console.print(duel.respond(line))
+  }
 }

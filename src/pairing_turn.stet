@@ -7,7 +7,7 @@ import ./report
 import ./ward_map { Districts, WardMap }
 import ./wards { Ward, ward_name }
 
-pub type PairingTurn { map: WardMap, pairs: Pairs, earlier: List<Pairs> }
+pub type PairingTurn { pub readonly map: WardMap, pairs: Pairs, earlier: List<Pairs> }
 
 pub fn PairingTurn.new(take map: WardMap) -> PairingTurn {
   PairingTurn { map, pairs: Pairs(), earlier: [] }

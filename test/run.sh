@@ -3,4 +3,6 @@
 set -e
 
 "$PROGRAM" --help | grep -q usage
-test "$("$PROGRAM" --seed 1 | wc -l)" = 6
+
+printf 'done\n' | "$PROGRAM" --seed 1 --first draw > out
+grep -q 'Wasted votes' out

@@ -1,0 +1,174 @@
+// The course of a duel. It takes the player's lines and returns what to print.
+import random { Rng }
+import ./city { City, Party }
+import ./command { Command, Refusal }
+import ./computer { Level }
+import ./drawing_turn { DrawingTurn }
+import ./election { Seat }
+import ./forecast { Outlook }
+import ./guide
+import ./mapmaker
+import ./pairing_turn { PairingTurn }
+import ./picture
+import ./report
+import ./trends
+import ./ward_map { Districts, WardMap }
+
+pub type Role = draw | pair
+
+pub data Setup { seed: Size, player: Party, level: Level, first_role: Role }
+
+type Phase =
+  | drawing(DrawingTurn)
+  | pairing(PairingTurn)
+  | interval(results: Text)  // between the two elections
+  | over
+
+pub type Duel {
+  setup: Setup,
+  outlook: Outlook,
+  phase: Phase,
+  seats: List<Seat>,  // from the elections so far
+
+  // Maps have dice of their own, so that a seed gives the same nights however the duel is played,
+  // and the computer never holds the dice that decide them.
+  city_dice: Rng,
+  map_dice: Rng,
+}
+
+pub fn Duel.new(setup: Setup) -> Duel {
+  var city_dice = random.stream(setup.seed, 0)
+  outlook = Outlook { city: City.generate(edit city_dice), trends: [] }
+  var duel = Duel {
+    setup,
+    outlook,
+    phase: :over,
+    seats: [],
+    city_dice,
+    map_dice: random.stream(setup.seed, 1),
+  }
+
+  duel.begin_election(setup.first_role)
+  duel
+}
+
+pub fn Duel.is_over(self) -> Bool { @phase is :over }
+
+fn Duel.rival(self) -> Party { @setup.player.rival() }
+
+pub fn Duel.opening(self) -> Text {
+  votes = @outlook.city.votes()
+  "WARDS THAT DRIFT OVERNIGHT (city {@setup.seed}, {@setup.level.name})\n\n{guide.rules}\n"
+    + "You lead the {@setup.player.title}, with {votes.of(@setup.player)} households. "
+    + "The computer's {@rival().title} have {votes.of(@rival())}.\n\n{@briefing()}"
+}
+
+fn Duel.begin_election(edit self, role: Role) {
+  @outlook.trends = trends.post(@outlook.city, edit @city_dice)
+  @phase = match role {
+    :draw => :drawing(DrawingTurn(mapmaker.neutral_map(edit @map_dice).layout))
+    :pair => :pairing(PairingTurn(computer.draw(@setup.level, @outlook, @rival(), edit @map_dice)))
+  }
+}
+
+fn Duel.briefing(self) -> Text {
+  task = if @phase is :drawing(_) {
+    "You draw the wards, and the {@rival().title} will pair them.\n"
+      + "The city clerk has made you a draft, without looking at the voters."
+  } else {
+    "The {@rival().title} have drawn the wards, and you pair them."
+  }
+
+  ordinal = if @seats.is_empty() { "FIRST" } else { "SECOND" }
+  "{ordinal} ELECTION. {task}\n\n{@show()}\n{@help()}"
+}
+
+fn Duel.show(self) -> Text {
+  board = match @phase {
+    :drawing(turn) => turn.show(@outlook, @setup.player)
+    :pairing(turn) => turn.show(@outlook, @setup.player)
+    :interval(results) => return results
+    :over => return ""
+  }
+
+  "{report.posted_trends(@outlook.trends)}\n{board}"
+}
+
+fn Duel.help(self) -> Text {
+  commands = match @phase {
+    :drawing(_) => guide.drawing_commands
+    :pairing(_) => guide.pairing_commands
+    :interval(_) | :over => guide.interval_commands
+  }
+
+  "{commands}{guide.general_commands}"
+}
+
+pub fn Duel.respond(edit self, line: Str) -> Text {
+  @obey(command.parse(line)) catch refusal { "{refusal.message}\n" }
+}
+
+fn Duel.obey(edit self, order: Command) -> Text {
+  match order {
+    :keyword(:show) => return @show()
+    :keyword(:help) => return @help()
+    :keyword(:rules) => return guide.rules
+    :keyword(:quit) => {
+      @phase = :over
+      return "You've left the duel.\n"
+    }
+    else => {}
+  }
+
+  match edit @phase {
+    :drawing(turn) => match order {
+      :assign(ward, blocks) => turn.assign(ward, blocks)
+      :replace(layout) => turn.redraw(layout)
+      :keyword(:undo) => turn.undo()
+      :keyword(:done) => return @answer_map(turn.finish())
+      :blank => {}
+      else => fail Refusal { message: "You're drawing wards now, as in C b2. Type help for more." }
+    }
+    :pairing(turn) => match order {
+      :pair(wanted) => turn.join(wanted)
+      :keyword(:undo) => turn.undo()
+      :keyword(:done) => return @hold_election(turn.finish())
+      :blank => {}
+      else => fail Refusal { message: "You're pairing wards now, as in AB. Type help for more." }
+    }
+    :interval(_) => {
+      if order is not :blank | :keyword(:done) { return guide.interval_commands }
+      @begin_election(if @setup.first_role == :draw { :pair } else { :draw })
+      return @briefing()
+    }
+    :over => {}
+  }
+
+  @show()
+}
+
+fn Duel.answer_map(edit self, map: WardMap) -> Text {
+  @hold_election(computer.pair(@setup.level, @outlook, @rival(), map))
+}
+
+fn Duel.hold_election(edit self, districts: Districts) -> Text {
+  evening = election.count(districts, @outlook.city)
+  moves = trends.roll(@outlook.trends, edit @city_dice)
+  @outlook = Outlook { city: trends.after_moves(@outlook.city, moves), trends: [] }
+  seats = election.count(districts, @outlook.city)
+
+  var text = "{report.overnight(moves)}\n"
+  text += picture.draw(@outlook, @setup.player, districts.map.layout, districts.pairs, [])
+  text += "\n{report.returns(seats, evening)}\n{report.seats_and_votes(seats)}\n"
+
+  is_first = @seats.is_empty()
+  @seats.extend(seats)
+  if is_first {
+    text += guide.interval_commands
+    @phase = :interval(text)
+    return text
+  }
+
+  @phase = :over
+  "{text}BOTH ELECTIONS\n{report.seats_and_votes(@seats)}\n{report.verdict(@seats, @setup.player)}"
+}

@@ -1,0 +1,103 @@
+import ./grid { Block }
+import ./samples
+import ./wards { Ward, ward_name }
+
+fn new_duel(seed: Size, first_role: Role, level: Level = :easy) -> Duel {
+  Duel(Setup { seed, player: :otters, level, first_role })
+}
+
+// Finishes the player's turn in a lawful way, and returns what the game then prints.
+fn play_turn(edit duel: Duel) -> Text {
+  if duel.phase is :drawing(_) {
+    _ = duel.respond("map AAABBB CCCDDD EEEFFF GGGHHH IIIJJJ KKKLLL")
+  }
+
+  if duel.phase is :pairing(turn) { _ = duel.respond(report.pair_names(turn.map.pairings[0])) }
+  duel.respond("done")
+}
+
+test "the roles reverse after the first election, and the second ends the duel" {
+  first_role = each(Role.all)
+  var duel = new_duel(1, first_role)
+  expect (duel.phase is :drawing(_)) == (first_role == :draw)
+  results = play_turn(edit duel)
+  expect duel.seats.size == 6 and duel.respond("show").contains("District  Otters  Wrens")
+  expect results.ends_with(duel.respond("AB"))
+
+  expect duel.respond("").starts_with("SECOND ELECTION.")
+  expect (duel.phase is :drawing(_)) == (first_role == :pair)
+  expect play_turn(edit duel).ends_with(report.verdict(duel.seats, :otters))
+  expect duel.is_over() and duel.seats.size == 12
+}
+
+test "the votes are counted after the move, and the second election starts from there" (
+  seed: Size,
+) {
+  var duel = new_duel(seed, :pair)
+  evening = copy duel.outlook
+  :pairing(turn) = copy duel.phase else panic("the player pairs first")
+  districts = turn.map.districts(turn.map.pairings[0]) else panic("it's lawful")
+  _ = play_turn(edit duel)
+  _ = duel.respond("")
+
+  morning = duel.outlook.city
+  expect duel.seats == election.count(districts, morning)
+  for trend in evening.trends {
+    gained =
+      morning.blocks[trend.to].of(trend.party) - evening.city.blocks[trend.to].of(trend.party)
+    expect trend.fewest <= gained <= trend.most
+  }
+
+  for block in grid.all_blocks {
+    if evening.trends.any(trend => trend.from == block or trend.to == block) { continue }
+    expect morning.blocks[block] == evening.city.blocks[block]
+  }
+}
+
+test "no election is held on an unlawful map or an unfinished pairing" {
+  var drawing = new_duel(1, :draw)
+  _ = drawing.respond("map {samples.unpairable}")
+  expect drawing.respond("done") == "These wards can't all be paired with neighbors.\n"
+  expect drawing.respond("AB").starts_with("You're drawing wards now")
+
+  var pairing = new_duel(1, :pair)
+  expect pairing.respond("done").starts_with("Still to pair")
+  expect pairing.respond("A a1").starts_with("You're pairing wards now")
+  expect drawing.seats.is_empty() and pairing.seats.is_empty()
+}
+
+test "a seed gives the same nights, however the duel is played" (seed: Size) {
+  var one = new_duel(seed, :draw), other = new_duel(seed, :pair, :normal)
+  for _ in 0..3 {
+    _ = play_turn(edit one)
+    _ = play_turn(edit other)
+    expect one.outlook == other.outlook
+  }
+}
+
+type Step = say(command.Keyword) | assign(Ward, Block) | pair(Ward, Ward) | other(Text) | play_turn
+
+test "whatever is typed, there's an answer, and every voter votes once in each election" (
+  seed: Size,
+  first_role: Role,
+  steps: List<Step>,
+) {
+  var duel = new_duel(seed, first_role)
+  voters = duel.outlook.city.votes()
+  for step in steps {
+    if duel.is_over() { break }
+    answer = match step {
+      :say(keyword) => duel.respond(keyword.name)
+      :assign(ward, block) => duel.respond("{ward_name(ward)} {grid.block_name(block)}")
+      :pair(one, other) => duel.respond(report.pair_name(one, other))
+      :other(line) => duel.respond(line)
+      :play_turn => play_turn(edit duel)
+    }
+
+    expect not answer.is_blank() and answer.ends_with("\n")
+    if step is not :other(_) { expect answer.lines().all(line => line.char_count() <= 80) }
+    for party in Party.all {
+      expect election.votes_won(duel.seats, party) == voters.of(party) * (duel.seats.size / 6)
+    }
+  }
+}

@@ -1,0 +1,33 @@
+// What the game tells the player about itself.
+
+pub const rules = """
+  One side divides the city into 12 wards. Each is 2 to 4 blocks, joined along
+  their sides. The other side pairs neighboring wards, to make 6 districts.
+  Overnight, some households move as the posted trends say. In the morning each
+  district's seat goes to the party with more votes, and a tie leaves it vacant.
+  Then the roles reverse. More seats over both elections win the duel, and if
+  the seats are level, the party that needed fewer votes wins.
+
+  Each block shows its ward, and your party's lead in households. An arrow
+  means that a trend will raise (↑) or lower (↓) that lead by morning.
+
+  """
+
+pub const drawing_commands = """
+    C b2 b3      give blocks b2 and b3 to ward C
+    map AAB...   type a whole map, as 36 letters, row by row
+    undo         take back the last change
+    done         hand the map in
+
+  """
+
+pub const pairing_commands = """
+    AB CD        pair ward A with B, and C with D, in place of any old partners
+    undo         take back the last change
+    done         hold the election
+
+  """
+
+pub const interval_commands = "Press Enter to go on to the second election.\n"
+
+pub const general_commands = "You can always type show, rules, help or quit.\n"
