@@ -1,6 +1,7 @@
 // The course of a duel. It takes the player's lines and returns what to print.
 import random { Rng }
 import ./city { City, Party }
+import ./coach
 import ./command { Command, Refusal }
 import ./computer { Level }
 import ./drawing_turn { DrawingTurn }
@@ -132,7 +133,7 @@ fn Duel.obey(edit self, order: Command) -> Text {
     :pairing(turn) => match order {
       :pair(wanted) => turn.join(wanted)
       :keyword(:undo) => turn.undo()
-      :keyword(:done) => return @hold_election(turn.finish())
+      :keyword(:done) => return @answer_pairing(turn.finish())
       :blank => {}
       else => fail Refusal { message: "You're pairing wards now, as in AB. Type help for more." }
     }
@@ -148,7 +149,14 @@ fn Duel.obey(edit self, order: Command) -> Text {
 }
 
 fn Duel.answer_map(edit self, map: WardMap) -> Text {
-  @hold_election(computer.pair(@setup.level, @outlook, @rival(), map))
+  districts = computer.pair(@setup.level, @outlook, @rival(), map)
+  review = coach.review_map(@outlook, @setup.player, districts)
+  review + "\n" + @hold_election(districts)
+}
+
+fn Duel.answer_pairing(edit self, districts: Districts) -> Text {
+  review = coach.review_pairing(@outlook, @setup.player, @setup.level, districts)
+  review + "\n" + @hold_election(districts)
 }
 
 fn Duel.hold_election(edit self, districts: Districts) -> Text {
