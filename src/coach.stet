@@ -2,9 +2,13 @@
 import ./city { Party }
 import ./computer { Level }
 import ./forecast { Outlook }
-import ./report { pair_names }
+import ./grid
+import ./mapmaker
+import ./pairs { Pairs }
+import ./report { pair_name, pair_names }
 import ./strategy { Worth }
-import ./ward_map { Districts }
+import ./ward_map { Districts, WardMap }
+import ./wards { ward_name }
 
 fn expectation(outlook: Outlook, player: Party, districts: Districts) -> Text {
   own = strategy.expected_seats(outlook, player, districts)
@@ -33,4 +37,32 @@ pub fn review_pairing(outlook: Outlook, player: Party, level: Level, chosen: Dis
   }
 
   text + "The best was {pair_names(best.pairs)}, for {expectation(outlook, player, best)}.\n"
+}
+
+// Shows the strongest answer to a map that the player is still drawing.
+pub fn preview(outlook: Outlook, player: Party, map: WardMap) -> Text {
+  reply = strategy.best_reply(outlook, player.rival(), map)
+  report.district_board(outlook, player, map.layout, reply.pairs)
+    + "If the {player.rival().title} pair it this way, which is their best, you can expect\n"
+    + "{expectation(outlook, player, reply)}.\n"
+}
+
+pub fn drawing_hint(outlook: Outlook, player: Party, map: WardMap) -> Text {
+  change = mapmaker.best_single_change(outlook, player, map)
+    else return "No single block improves this map, but moving several might.\n"
+  reply = strategy.best_reply(outlook, player.rival(), change.map)
+  "Try {ward_name(change.ward)} {grid.block_name(change.block)}. "
+    + "You could then expect {expectation(outlook, player, reply)}.\n"
+}
+
+// Suggests a pair from a best pairing, choosing the one that keeps most of the player's pairs.
+pub fn pairing_hint(outlook: Outlook, player: Party, map: WardMap, so_far: Pairs) -> Text {
+  worth = Worth.expected(outlook, player, map)
+  made = so_far.list()
+  best = map.pairings.max_by(
+    pairs => (worth.total(pairs), pairs.list().count(pair => made.has(pair)))
+  ) else panic("a map has a pairing")
+  missing = best.list().filter(pair => not made.has(pair))
+  (one, other) = missing.first() else return "No pairing has better odds than this one.\n"
+  "Try {pair_name(one, other)}.\n"
 }

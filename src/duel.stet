@@ -126,6 +126,8 @@ fn Duel.obey(edit self, order: Command) -> Text {
       :assign(ward, blocks) => turn.assign(ward, blocks)
       :replace(layout) => turn.redraw(layout)
       :keyword(:undo) => turn.undo()
+      :keyword(:test) => return coach.preview(@outlook, @setup.player, turn.finish())
+      :keyword(:hint) => return coach.drawing_hint(@outlook, @setup.player, turn.finish())
       :keyword(:done) => return @answer_map(turn.finish())
       :blank => {}
       else => fail Refusal { message: "You're drawing wards now, as in C b2. Type help for more." }
@@ -133,6 +135,8 @@ fn Duel.obey(edit self, order: Command) -> Text {
     :pairing(turn) => match order {
       :pair(wanted) => turn.join(wanted)
       :keyword(:undo) => turn.undo()
+      :keyword(:options) => return turn.options(@outlook, @setup.player)
+      :keyword(:hint) => return coach.pairing_hint(@outlook, @setup.player, turn.map, turn.pairs)
       :keyword(:done) => return @answer_pairing(turn.finish())
       :blank => {}
       else => fail Refusal { message: "You're pairing wards now, as in AB. Type help for more." }

@@ -101,3 +101,29 @@ test "whatever is typed, there's an answer, and every voter votes once in each e
     }
   }
 }
+
+// Types each hint back in, until there are no more.
+fn follow_hints(edit duel: Duel) {
+  while duel.respond("hint").strip_prefix("Try ") is some(advice) {
+    _ = duel.respond(advice.cut('.').0)
+  }
+}
+
+test "hints lead from any pairing to a best one" (seed: Size, choice: u8) {
+  var duel = new_duel(seed, :pair)
+  :pairing(turn) = copy duel.phase else panic("the player pairs first")
+  _ = duel.respond(report.pair_names(turn.map.pairings[choice % turn.map.pairings.size]))
+  follow_hints(edit duel)
+  expect duel.respond("done").contains("No pairing had better odds than yours.")
+}
+
+test "hints improve a map, and a test of it foretells the computer's pairing" {
+  var duel = new_duel(each(1..4), :draw, :normal)
+  first_test = duel.respond("test")
+  follow_hints(edit duel)
+  last_test = duel.respond("test")
+  expect last_test != first_test
+
+  expectation = last_test.lines().last() else panic("it has lines")
+  expect duel.respond("done").contains("You can expect {expectation}")
+}

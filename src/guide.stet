@@ -16,6 +16,8 @@ pub const rules = """
 pub const drawing_commands = """
     C b2 b3      give blocks b2 and b3 to ward C
     map AAB...   type a whole map, as 36 letters, row by row
+    test         see the other side's best pairing of this map
+    hint         suggest a change
     undo         take back the last change
     done         hand the map in
 
@@ -23,6 +25,8 @@ pub const drawing_commands = """
 
 pub const pairing_commands = """
     AB CD        pair ward A with B, and C with D, in place of any old partners
+    options      list the districts that the unpaired wards could make
+    hint         suggest a pair
     undo         take back the last change
     done         hold the election
 

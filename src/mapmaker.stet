@@ -93,3 +93,25 @@ pub fn improve(
 
   relettered(best)
 }
+
+// Giving this block to this ward makes this map.
+pub data Change { block: Block, ward: Ward, map: WardMap }
+
+// Returns none if no lawful change of one block is an improvement.
+pub fn best_single_change(outlook: Outlook, mapmaker: Party, map: WardMap) -> Change? {
+  var best: Change? = none, best_lead = secured_lead(outlook, mapmaker, map)
+  for block in grid.all_blocks {
+    for ward in wards.all_wards {
+      var layout = copy map.layout
+      layout.ward_of[block] = ward
+      changed = WardMap.accept(layout) catch _ { continue }
+      lead = secured_lead(outlook, mapmaker, changed)
+      if lead > best_lead {
+        best = Change { block, ward, map: changed }
+        best_lead = lead
+      }
+    }
+  }
+
+  best
+}

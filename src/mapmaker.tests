@@ -28,3 +28,14 @@ test "wards are lettered in reading order" {
   map = WardMap.accept(samples.layout_of("LLLBBB CCCAAA EEEFFF GGGHHH IIIJJJ KKKDDD"))
   expect relettered(map).layout == samples.ladder()
 }
+
+test "a suggested change is one block, and is an improvement" (seed: Int, party: Party) {
+  var rng = random.new(seed)
+  outlook = outlook_of(seed)
+  map = neutral_map(edit rng)
+  change = best_single_change(outlook, party, map) else return
+  var expected = copy map.layout
+  expected.ward_of[change.block] = change.ward
+  expect change.map.layout == expected
+  expect secured_lead(outlook, party, change.map) > secured_lead(outlook, party, map)
+}

@@ -7,7 +7,7 @@ import ./report
 import ./ward_map { Districts, WardMap }
 import ./wards { Ward, ward_name }
 
-pub type PairingTurn { pub readonly map: WardMap, pairs: Pairs, earlier: List<Pairs> }
+pub type PairingTurn { pub readonly map: WardMap, pub readonly pairs: Pairs, earlier: List<Pairs> }
 
 pub fn PairingTurn.new(take map: WardMap) -> PairingTurn {
   PairingTurn { map, pairs: Pairs(), earlier: [] }
@@ -61,4 +61,21 @@ fn PairingTurn.status(self) -> Text {
 
 pub fn PairingTurn.show(self, outlook: Outlook, player: Party) -> Text {
   report.district_board(outlook, player, @map.layout, @pairs) + "{@status()}\n"
+}
+
+// Lists the districts that could come next without stranding a ward, three to a line.
+pub fn PairingTurn.options(self, outlook: Outlook, player: Party) -> Text {
+  completions = @pairs.completions(@map.layout.borders())
+  var open = completions.flat_map(pairs => pairs.list()).filter(pair => @pairs.is_single(pair.0))
+  if open.is_empty() { return "{@status()}\n" }
+  open.sort()
+  open.dedup()
+
+  var text = List.filled(min(open.size, 3), report.prospects_heading).join("    ") + "\n"
+  for row in open.chunks(3) {
+    cells = row.map(((one, other)) => report.prospects(outlook, player, @map.layout, one, other))
+    text.add(cells.join("    ") + "\n")
+  }
+
+  text
 }

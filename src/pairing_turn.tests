@@ -31,3 +31,16 @@ test "the player is warned of a dead end, and can undo it" {
   turn.undo()
   expect turn.status() == "Still to pair: B D E F G H I J K L."
 }
+
+test "the options leave out a pair that would strand a ward" {
+  var turn = new_turn()
+  outlook = Outlook { city: samples.level_city(), trends: [] }
+  turn.join([(0, 1), (2, 3), (4, 5), (6, 8)])
+  expect turn.options(outlook, :otters) == """
+        Lead  Morning   Win        Lead  Morning   Win
+    HJ     0        0    0%    KL     0        0    0%
+
+    """
+  turn.join([(7, 9), (10, 11)])
+  expect turn.options(outlook, :otters).starts_with("Every ward is paired.")
+}
