@@ -25,3 +25,7 @@
 - A draft may break the rules until it's handed in. A line with a mistake in it changes nothing.
 - A seed fixes the city, the trends and the nights, whatever the other options and moves are.
 - The end of the input leaves the duel, as `quit` does, with exit code 0. Nothing is saved.
+- Hints are free and unlimited. They use only the city and the posted trends, as the computer does.
+- The best pairing is the one with the largest expected lead in seats, so it may prefer a vacant
+  seat to a lost one.
+- A chance of winning is rounded down, so 100% is certain. A small one is shown as <1%, and not 0%.

@@ -1,3 +1,54 @@
 # Wards That Drift Overnight
 
-A boundary duel for the terminal, as SPEC.md describes.
+A boundary duel against the computer, for students of voting systems. You lead the Otters or the
+Wrens in a city of 6 by 6 blocks. One side draws 12 wards of 2 to 4 blocks, and the other pairs
+neighboring wards to make 6 districts. Overnight some households move, along trends that both sides
+were shown. The votes are counted and set beside the seats, and then the roles reverse. More seats
+over the two elections win.
+
+## Playing
+
+    stet build
+    tmp/main
+    tmp/main --seed 2 --first draw --party wrens --level hard
+
+The levels are `easy`, `normal` and `hard`. The same seed gives the same city and the same nights,
+so you can replay a duel from the other side. The terminal needs 80 columns and UTF-8.
+
+| When | Type | To |
+|-|-|-|
+| Drawing | `C b2 b3` | give blocks b2 and b3 to ward C |
+| | `map AAABBB CCCDDD EEEFFF GGGHHH IIIJJJ KKKLLL` | replace the whole map, row by row |
+| | `test` | see the other side's best pairing of your map |
+| Pairing | `AB CD` | pair ward A with B, and C with D |
+| | `options` | list the districts that you could still make, with their odds |
+| Either | `hint`, `undo`, `done` | get a suggestion, take back a change, or end your turn |
+| Any time | `show`, `rules`, `help`, `quit` | |
+
+The computer draws by simulated annealing. It shifts a border, works out each district's exact odds
+from the trends, and judges the map by the best pairing that you could answer it with. After you
+pair, it tells you which pairing it expected. The easy level ignores the trends.
+
+In the results, *proportional* is the number of seats that a party's share of the votes would earn.
+A vote is *wasted* if its party didn't win that seat, or already had just over half of the votes.
+
+## What's proved
+
+- A map is accepted exactly when every block is in one ward, every ward is 2 to 4 blocks in one
+  piece, and the wards can all be paired with neighbors. Votes can be counted only on such a map,
+  with each ward paired to one neighbor, whether you or the computer drew it.
+- Moving never adds or loses a voter of either party. Each trend moves a number of households in its
+  posted range, from its one block to its other, and nobody else moves.
+- Each district's votes are those of its residents, so every voter is counted once. Its seat goes to
+  the party with more votes there, and a tie leaves it vacant.
+- The computer overlooks no lawful pairing: given what each district is worth, it picks one with the
+  highest total.
+
+## What's only tested
+
+- What a district is worth. The forecasts are compared with an election after every possible night.
+- That a trend never asks for more households than its block has. That's also checked at run time.
+- The order of play: the votes are counted after the move, the roles reverse, and the duel ends with
+  the right winner.
+- That the search improves its maps, and that each level draws better ones than the last.
+- Making cities and trends, reading commands, the hints, and all that's printed.
