@@ -127,3 +127,11 @@ test "hints improve a map, and a test of it foretells the computer's pairing" {
   expectation = last_test.lines().last() else panic("it has lines")
   expect duel.respond("done").contains("You can expect {expectation}")
 }
+
+test "the warning of a dead end fits in 80 columns" {
+  var duel = new_duel(0, :pair)
+  _ = duel.respond("ED")
+  warning = duel.respond("AC")
+  expect warning.contains("can't all be paired now")
+  expect warning.lines().all(line => line.char_count() <= 80)
+}

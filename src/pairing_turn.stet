@@ -53,7 +53,7 @@ fn PairingTurn.status(self) -> Text {
   }
 
   if @pairs.completions(@map.layout.borders()).is_empty() {
-    return "{singles} can't all be paired now. Type undo, or give a paired ward a new partner."
+    return "{singles} can't all be paired now.\nType undo, or give a paired ward a new partner."
   }
 
   "Still to pair: {singles}."
