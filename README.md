@@ -38,7 +38,9 @@ A vote is *wasted* if its party didn't win that seat, or already had just over h
   piece, and the wards can all be paired with neighbors. Votes can be counted only on such a map,
   with each ward paired to one neighbor, whether you or the computer drew it.
 - Moving never adds or loses a voter of either party. Each trend moves a number of households in its
-  posted range, from its one block to its other, and nobody else moves.
+  posted range, from its one block to its other, and nobody else moves. The trends never ask for
+  more households than a block has, so the move can always be made.
+- A new city's blocks have 13 to 17 households each, and neither party leads it by more than 6.
 - Each district's votes are those of its residents, so every voter is counted once. Its seat goes to
   the party with more votes there, and a tie leaves it vacant.
 - The computer overlooks no lawful pairing: given what each district is worth, it picks one with the
@@ -47,7 +49,6 @@ A vote is *wasted* if its party didn't win that seat, or already had just over h
 ## What's only tested
 
 - What a district is worth. The forecasts are compared with an election after every possible night.
-- That a trend never asks for more households than its block has. That's also checked at run time.
 - The order of play: the votes are counted after the move, the roles reverse, and the duel ends with
   the right winner.
 - That the search improves its maps, and that each level draws better ones than the last.

@@ -35,15 +35,29 @@ pub fn City.votes(self) -> Votes {
   Votes { otters: @blocks.sum(votes => votes.otters), wrens: @blocks.sum(votes => votes.wrens) }
 }
 
+// A block's count wouldn't overflow even if everyone moved there.
+pub spec fn City.is_countable(self) -> Bool {
+  @blocks.sum(votes => votes.otters) <= 1 << 56 and @blocks.sum(votes => votes.wrens) <= 1 << 56
+}
+
 // Neither party starts with a lead of more than this, out of about 540 votes. In trials, a lead of
 // 12 was worth too much: more than a seat over the duel.
 const widest_lead = 6
 
 // Makes a closely divided city, in which each party has neighborhoods of its own.
 pub fn City.generate(edit rng: Rng) -> City {
+  claim every votes in result.blocks { 13 <= votes.otters + votes.wrens <= 17 }
+  claim (result.blocks.sum(votes => votes.otters) - result.blocks.sum(votes => votes.wrens)).abs()
+    <= 6
+  claim result.is_countable()
+
   centers = rng.sample(all_blocks, 4)
   var city = City { blocks: [Votes {}; block_count] }
-  for block in all_blocks {
+  for block in 0..block_count {
+    invariant every done in 0..block {
+      13 <= city.blocks[done].otters + city.blocks[done].wrens <= 17
+    }
+
     households = rng.between(13, 17)
     lean = pull(centers[..2], block) - pull(centers[2..], block) + rng.between(-2, 2)
     otters = (households / 2 + lean).clamp(2, households - 2)
@@ -51,6 +65,8 @@ pub fn City.generate(edit rng: Rng) -> City {
   }
 
   city.even_out(edit rng)
+  proof sum_bounds(city.blocks, votes => votes.otters, 0, 17)
+  proof sum_bounds(city.blocks, votes => votes.wrens, 0, 17)
   city
 }
 
@@ -61,6 +77,13 @@ fn pull(strongholds: [Block], block: Block) -> Int {
 
 // Gives households of the leading party to the other, until the race is close.
 fn City.even_out(edit self, edit rng: Rng) {
+  claim every block, votes in @blocks {
+    votes.otters + votes.wrens == (old @blocks)[block].otters + (old @blocks)[block].wrens
+  }
+
+  claim (@blocks.sum(votes => votes.otters) - @blocks.sum(votes => votes.wrens)).abs()
+    <= widest_lead
+
   while @votes().lead(:otters).abs() > widest_lead {
     leader: Party = if @votes().lead(:otters) > 0 { :otters } else { :wrens }
     edit votes = @blocks[rng.below(block_count)]

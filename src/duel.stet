@@ -36,6 +36,8 @@ pub type Duel {
   city_dice: Rng,
   map_dice: Rng,
 }
+  // The posted trends can always be followed.
+  claim trends.can_follow(@outlook.city, @outlook.trends) and @outlook.city.is_countable()
 
 pub fn Duel.new(setup: Setup) -> Duel {
   var city_dice = random.stream(setup.seed, 0)

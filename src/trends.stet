@@ -19,11 +19,31 @@ pub data Trend { party: Party, from: Block, to: Block, fewest: Size, most: Size,
 
 const trends_per_party = 2
 
-// Posts a night's trends. No two of them name the same block, and none can move more households
-// than there are.
+// The most of a party's households that a trend could take from a block.
+pub spec fn most_leaving(trend: Trend, party: Party, block: Block) -> Int {
+  if trend.party == party and trend.from == block { trend.most } else { 0 }
+}
+
+// Even if they all do their utmost, the trends take no more households from a block than it has.
+pub spec fn can_follow(city: City, trends: [Trend]) -> Bool {
+  every block: Block {
+    every party: Party {
+      trends.sum(trend => most_leaving(trend, party, block)) <= city.blocks[block].of(party)
+    }
+  }
+}
+
+// Posts a night's trends. No two of them name the same block.
 pub fn post(city: City, edit rng: Rng) -> List<Trend> {
+  claim can_follow(city, result)
+
   var trends = List<Trend>(), unused = copy all_blocks
   for turn, lure in rng.sample(Lure.all, 2 * trends_per_party) {
+    invariant can_follow(city, trends)
+    invariant every block in unused {
+      every party: Party { trends.sum(trend => most_leaving(trend, party, block)) == 0 }
+    }
+
     party: Party = if turn < trends_per_party { :otters } else { :wrens }
 
     // People leave the blocks where their party is crowded, and go far enough to change district.
@@ -43,11 +63,15 @@ pub fn post(city: City, edit rng: Rng) -> List<Trend> {
 // How many households followed a trend.
 pub data Move { trend: Trend, households: Size }
 
-pub fn roll(trends: [Trend], edit rng: Rng) -> List<Move> {
-  claim result.size == trends.size
-  claim every i, move in result {
+// There's one move for each trend, and it's in that trend's range.
+pub spec fn follows(moves: [Move], trends: [Trend]) -> Bool {
+  moves.size == trends.size and every i, move in moves {
     move.trend == trends[i] and trends[i].fewest <= move.households <= trends[i].most
   }
+}
+
+pub fn roll(trends: [Trend], edit rng: Rng) -> List<Move> {
+  claim follows(result, trends)
 
   trends.map(trend => Move { trend, households: rng.between(trend.fewest, trend.most) })
 }
@@ -59,8 +83,22 @@ pub spec fn arrivals(move: Move, party: Party, block: Block) -> Int {
     - (if move.trend.from == block { move.households } else { 0 })
 }
 
+pub spec fn departures(move: Move, party: Party, block: Block) -> Int {
+  if move.trend.party == party and move.trend.from == block { move.households } else { 0 }
+}
+
 // Returns the city as it is in the morning.
 pub fn after_moves(city: City, moves: [Move]) -> City {
+  // Only households that are there can leave, so no block's count ever goes below zero.
+  proved require every block: Block {
+    every party: Party {
+      moves.sum(move => departures(move, party, block)) <= city.blocks[block].of(party)
+    }
+  }
+
+  proved require city.is_countable()
+  claim never panics
+
   // Moving never adds or loses a voter of either party.
   claim result.blocks.sum(votes => votes.otters) == city.blocks.sum(votes => votes.otters)
   claim result.blocks.sum(votes => votes.wrens) == city.blocks.sum(votes => votes.wrens)
@@ -74,8 +112,22 @@ pub fn after_moves(city: City, moves: [Move]) -> City {
   }
 
   var morning = city
-  for move in moves {
+  for at, move in moves {
+    invariant morning.blocks.sum(votes => votes.otters) == city.blocks.sum(votes => votes.otters)
+    invariant morning.blocks.sum(votes => votes.wrens) == city.blocks.sum(votes => votes.wrens)
+    invariant every block: Block {
+      every party: Party {
+        morning.blocks[block].of(party)
+          >= city.blocks[block].of(party) - moves[..at].sum(each => departures(each, party, block))
+      }
+    }
+
+    prove moves[..at + 1].sum(each => departures(each, move.trend.party, move.trend.from))
+      <= moves.sum(each => departures(each, move.trend.party, move.trend.from))
+    prove move.households <= morning.blocks[move.trend.from].of(move.trend.party)
     morning.blocks[move.trend.from].add(move.trend.party, -move.households)
+    prove morning.blocks[move.trend.to].otters <= morning.blocks.sum(votes => votes.otters)
+    prove morning.blocks[move.trend.to].wrens <= morning.blocks.sum(votes => votes.wrens)
     morning.blocks[move.trend.to].add(move.trend.party, move.households)
   }
 

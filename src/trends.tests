@@ -31,3 +31,20 @@ test "night after night, trends name different blocks and households that exist"
     city = after_moves(city, roll(trends, edit rng))
   }
 }
+
+test "trends make do with a city that's nearly empty" (seed: Int) {
+  var rng = random.new(seed)
+  city = City { blocks: [Votes { otters: each(0, 1, 5), wrens: 1 }; grid.block_count] }
+  trends = post(city, edit rng)
+  expect trends.all(trend => trend.most == city.blocks[trend.from].of(trend.party))
+
+  busiest_night = trends.map(trend => Move { trend, households: trend.most })
+  expect after_moves(city, busiest_night).votes() == city.votes()
+}
+
+test "the last trend has somewhere to go, whichever blocks the others took" {
+  taken = 2 * (2 * trends_per_party - 1)
+  for from in all_blocks {
+    expect all_blocks.count(to => 2 <= grid.distance(from, to) <= 4) > taken
+  }
+}
