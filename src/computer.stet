@@ -24,5 +24,12 @@ pub fn draw(level: Level, outlook: Outlook, party: Party, edit rng: Rng) -> Ward
 pub fn pair(level: Level, outlook: Outlook, party: Party, map: WardMap) -> Districts {
   claim result.map == map
 
+  // It overlooks no lawful pairing, though the easy level judges them as if nobody would move.
+  claim if level == :easy {
+    strategy.is_best_reply(Outlook { city: outlook.city, trends: [] }, party, result)
+  } else {
+    strategy.is_best_reply(outlook, party, result)
+  }
+
   strategy.best_reply(level.view_of(outlook), party, map)
 }

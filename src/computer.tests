@@ -1,4 +1,6 @@
-import ./samples { ladder, level_city, outlook_of, trend_of }
+import ./election
+import ./samples { every_night, ladder, level_city, outlook_of, trend_of }
+import ./trends
 
 fn average_secured_lead(level: Level) -> F64 {
   var total = 0.0, rng = random.new(0)
@@ -27,4 +29,23 @@ test "only the easy level pairs without reading the trends" {
   districts = pair(level, outlook, :otters, WardMap.accept(ladder()))
   expect strategy.expected_seats(outlook, :otters, districts)
     == if level == :easy { 1.0 } else { 2.0 }
+}
+
+// This holds the elections themselves, and so doesn't depend on the forecasts.
+test "no pairing would do better than the computer's, over every possible night" {
+  (seed, level, party) = each((1, Level.normal, Party.otters), (2, Level.hard, Party.wrens))
+  var rng = random.new(seed)
+  outlook = outlook_of(seed)
+  map = mapmaker.neutral_map(edit rng)
+  mornings = every_night(outlook.trends).map(moves => trends.after_moves(outlook.city, moves))
+  leads = map.pairings.map(pairs => {
+    districts = map.districts(pairs) else panic("it's lawful")
+    mornings.sum(city => {
+      seats = election.count(districts, city)
+      election.seats_won(seats, party) - election.seats_won(seats, party.rival())
+    })
+  })
+
+  chosen = map.pairings.find(pair(level, outlook, party, map).pairs) else panic("it's lawful")
+  expect leads[chosen] == leads.max() and leads[chosen] != leads.min()
 }

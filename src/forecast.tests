@@ -1,7 +1,8 @@
-import random
+import random { Rng }
 import ./election
-import ./samples { ladder, level_city, rungs, trend_of }
-import ./trends { Move }
+import ./mapmaker
+import ./samples { every_night, ladder, level_city, rungs, trend_of }
+import ./ward_map { Districts }
 
 test "rivals who arrive can tie a district or take it" {
   var city = level_city()
@@ -23,36 +24,27 @@ test "a move within a district changes nothing" {
   expect (forecast.lowest_lead, forecast.highest_lead, forecast.edge()) == (0, 0, 0)
 }
 
-fn every_night(posted: [Trend]) -> List<List<Move>> {
-  var nights: List<List<Move>> = [[]]
-  for trend in posted {
-    var longer = List<List<Move>>()
-    for night in nights {
-      for households in trend.fewest..=trend.most {
-        longer.push(night + [Move { trend, households }])
-      }
-    }
-
-    nights = longer
-  }
-
-  nights
+fn random_districts(edit rng: Rng) -> Districts {
+  map = mapmaker.neutral_map(edit rng)
+  pairs = rng.choice(map.pairings) else panic("a map has a pairing")
+  map.districts(pairs) else panic("it's lawful")
 }
 
 test "a forecast matches holding the election after every possible night" (
   seed: Int,
   party: Party,
+  is_random_map: Bool,
 ) {
   var rng = random.new(seed)
   city = City.generate(edit rng)
   outlook = Outlook { city, trends: trends.post(city, edit rng) }
-  districts = rungs()
+  districts = if is_random_map { random_districts(edit rng) } else { rungs() }
   results = every_night(outlook.trends)
     .map(moves => election.count(districts, trends.after_moves(city, moves)))
 
   for i, today in election.count(districts, city) {
     leads = results.map(seats => seats[i].votes.lead(party))
-    forecast = outlook.forecast(party, ladder(), today.one, today.other)
+    forecast = outlook.forecast(party, districts.map.layout, today.one, today.other)
     expect forecast.lead_today == today.votes.lead(party)
     expect forecast.lowest_lead == leads.min() and forecast.highest_lead == leads.max()
     expect forecast.nights == results.size

@@ -4,7 +4,7 @@ import ./city { City, Party, Votes }
 import ./forecast { Outlook }
 import ./grid { Block, block_count }
 import ./pairs { Pairs }
-import ./trends { Trend }
+import ./trends { Move, Trend }
 import ./ward_map { Districts, WardMap }
 import ./wards { Layout }
 
@@ -36,4 +36,21 @@ pub fn outlook_of(seed: Int) -> Outlook {
   var rng = random.new(seed)
   city = City.generate(edit rng)
   Outlook { city, trends: trends.post(city, edit rng) }
+}
+
+// Lists every way that the night could go.
+pub fn every_night(posted: [Trend]) -> List<List<Move>> {
+  var nights: List<List<Move>> = [[]]
+  for trend in posted {
+    var longer = List<List<Move>>()
+    for night in nights {
+      for households in trend.fewest..=trend.most {
+        longer.push(night + [Move { trend, households }])
+      }
+    }
+
+    nights = longer
+  }
+
+  nights
 }
