@@ -43,13 +43,16 @@ A vote is *wasted* if its party didn't win that seat, or already had just over h
 - A new city's blocks have 13 to 17 households each, and neither party leads it by more than 6.
 - Each district's votes are those of its residents, so every voter is counted once. Its seat goes to
   the party with more votes there, and a tie leaves it vacant.
-- The computer overlooks no lawful pairing: given what each district is worth, it picks one with the
+- The duel keeps its order, whatever is typed. Each election is held on the map and pairs that were
+  handed in, after the move. The second starts from where people moved to, with the roles reversed,
+  and ends the duel. `done` never refuses a lawful map or pairing, and a refused command changes
+  nothing.
+- The computer overlooks no lawful pairing: given each district's forecast, it picks one with the
   highest total.
 
 ## What's only tested
 
 - What a district is worth. The forecasts are compared with an election after every possible night.
-- The order of play: the votes are counted after the move, the roles reverse, and the duel ends with
-  the right winner.
+- That the duel ends with the right winner.
 - That the search improves its maps, and that each level draws better ones than the last.
 - Making cities and trends, reading commands, the hints, and all that's printed.

@@ -35,6 +35,11 @@ pub fn City.votes(self) -> Votes {
   Votes { otters: @blocks.sum(votes => votes.otters), wrens: @blocks.sum(votes => votes.wrens) }
 }
 
+pub spec fn City.has_same_voters(self, other: City) -> Bool {
+  @blocks.sum(votes => votes.otters) == other.blocks.sum(votes => votes.otters)
+    and @blocks.sum(votes => votes.wrens) == other.blocks.sum(votes => votes.wrens)
+}
+
 // A block's count wouldn't overflow even if everyone moved there.
 pub spec fn City.is_countable(self) -> Bool {
   @blocks.sum(votes => votes.otters) <= 1 << 56 and @blocks.sum(votes => votes.wrens) <= 1 << 56

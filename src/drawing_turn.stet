@@ -7,7 +7,7 @@ import ./report
 import ./ward_map { MapFault, WardMap }
 import ./wards { Layout, Ward, all_wards, fewest_blocks, most_blocks, ward_name }
 
-pub type DrawingTurn { draft: Layout, earlier: List<Layout> }
+pub type DrawingTurn { pub readonly draft: Layout, earlier: List<Layout> }
 
 pub fn DrawingTurn.new(draft: Layout) -> DrawingTurn { DrawingTurn { draft, earlier: [] } }
 
@@ -27,6 +27,9 @@ pub fn DrawingTurn.undo(edit self) {
 
 // A refusal names every ward that needs mending, and not just the first.
 pub fn DrawingTurn.finish(self) -> WardMap {
+  claim succeeds == ward_map.is_lawful_map(@draft)
+  claim if succeeds { result.layout == @draft }
+
   WardMap.accept(@draft) catch fault {
     var faults = all_wards.filter_map(ward => ward_map.shape_fault(@draft, ward))
     faults.push_unique(fault)

@@ -1,4 +1,6 @@
 // The course of a duel. It takes the player's lines and returns what to print.
+part duel_rules
+
 import random { Rng }
 import ./city { City, Party }
 import ./coach
@@ -40,6 +42,10 @@ pub type Duel {
   claim trends.can_follow(@outlook.city, @outlook.trends) and @outlook.city.is_countable()
 
 pub fn Duel.new(setup: Setup) -> Duel {
+  claim result.setup == setup
+    and result.seats.is_empty()
+    and begins_election(result, setup.first_role)
+
   var city_dice = random.stream(setup.seed, 0)
   outlook = Outlook { city: City.generate(edit city_dice), trends: [] }
   var duel = Duel {
@@ -67,6 +73,9 @@ pub fn Duel.opening(self) -> Text {
 }
 
 fn Duel.begin_election(edit self, role: Role) {
+  claim begins_election(self, role)
+  claim @setup == old @setup and @outlook.city == old @outlook.city and @seats == old @seats
+
   @outlook.trends = trends.post(@outlook.city, edit @city_dice)
   @phase = match role {
     :draw => :drawing(DrawingTurn(mapmaker.neutral_map(edit @map_dice).layout))
@@ -108,10 +117,22 @@ fn Duel.help(self) -> Text {
 }
 
 pub fn Duel.respond(edit self, line: Str) -> Text {
+  // Votes are counted after the move, in the districts that were agreed, and then the roles
+  // reverse.
+  claim is_lawful_step(old self, self)
+
   @obey(command.parse(line)) catch refusal { "{refusal.message}\n" }
 }
 
 fn Duel.obey(edit self, order: Command) -> Text {
+  claim is_lawful_step(old self, self)
+
+  // A command that's refused changes nothing.
+  claim if fails { identical(self, old self) }
+
+  // A lawful map or pairing is never refused, and nothing but `done` hands it in.
+  claim (@seats.size > old @seats.size) == (order is :keyword(:done) and can_hand_in(old self))
+
   match order {
     :keyword(:show) => return @show()
     :keyword(:help) => return @help()
@@ -166,6 +187,9 @@ fn Duel.answer_pairing(edit self, districts: Districts) -> Text {
 }
 
 fn Duel.hold_election(edit self, districts: Districts) -> Text {
+  claim @setup == old @setup and holds_election(old self, districts, self)
+  claim @seats.size > old @seats.size
+
   evening = election.count(districts, @outlook.city)
   moves = trends.roll(@outlook.trends, edit @city_dice)
   @outlook = Outlook { city: trends.after_moves(@outlook.city, moves), trends: [] }

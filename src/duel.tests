@@ -66,8 +66,20 @@ test "no election is held on an unlawful map or an unfinished pairing" {
   expect drawing.seats.is_empty() and pairing.seats.is_empty()
 }
 
-test "a seed gives the same nights, however the duel is played" (seed: Size) {
-  var one = new_duel(seed, :draw), other = new_duel(seed, :pair, :normal)
+test "undo takes back a change in either role, and a refused line leaves nothing to undo" {
+  role = each(Role.all)
+  var duel = new_duel(0, role)
+  (change, mistake) = if role == :draw { ("A f6", "A f6 g6") } else { ("ED", "ED AL") }
+  board = duel.respond("show")
+  expect duel.respond(mistake).lines().size == 1 and duel.respond("show") == board
+  expect duel.respond("undo") == "There's nothing to undo.\n"
+  expect duel.respond(change) != board
+  expect duel.respond("undo") == board
+}
+
+test "a seed gives the same nights, however the duel is played" (seed: Size, player: Party) {
+  var one = new_duel(seed, :draw)
+  var other = Duel(Setup { seed, player, level: :normal, first_role: :pair })
   for _ in 0..3 {
     _ = play_turn(edit one)
     _ = play_turn(edit other)

@@ -43,6 +43,9 @@ pub fn PairingTurn.undo(edit self) {
 }
 
 pub fn PairingTurn.finish(self) -> Districts {
+  claim succeeds == ward_map.is_pairing(@map.layout, @pairs)
+  claim if succeeds { result.map == @map and result.pairs == @pairs }
+
   @map.districts(@pairs) else fail Refusal { message: @status() }
 }
 

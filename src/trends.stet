@@ -83,6 +83,20 @@ pub spec fn arrivals(move: Move, party: Party, block: Block) -> Int {
     - (if move.trend.from == block { move.households } else { 0 })
 }
 
+// Each trend has moved a number of households in its range, and nobody else has moved.
+pub spec fn could_wake_as(city: City, trends: [Trend], morning: City) -> Bool {
+  any moves: List<Move> { follows(moves, trends) and has_moved(city, moves, morning) }
+}
+
+pub spec fn has_moved(city: City, moves: [Move], morning: City) -> Bool {
+  every block: Block {
+    every party: Party {
+      morning.blocks[block].of(party)
+        == city.blocks[block].of(party) + moves.sum(move => arrivals(move, party, block))
+    }
+  }
+}
+
 pub spec fn departures(move: Move, party: Party, block: Block) -> Int {
   if move.trend.party == party and move.trend.from == block { move.households } else { 0 }
 }
@@ -104,12 +118,7 @@ pub fn after_moves(city: City, moves: [Move]) -> City {
   claim result.blocks.sum(votes => votes.wrens) == city.blocks.sum(votes => votes.wrens)
 
   // Nobody else moves.
-  claim every block: Block {
-    every party: Party {
-      result.blocks[block].of(party)
-        == city.blocks[block].of(party) + moves.sum(move => arrivals(move, party, block))
-    }
-  }
+  claim has_moved(city, moves, result)
 
   var morning = city
   for at, move in moves {

@@ -12,6 +12,11 @@ pub spec fn is_pairing(layout: Layout, pairs: Pairs) -> Bool {
   every ward: Ward { are_neighbors(layout, ward, pairs.partner[ward]) }
 }
 
+pub spec fn is_lawful_map(layout: Layout) -> Bool {
+  (every ward: Ward { has_lawful_shape(layout, ward) })
+    and (any pairs: Pairs { is_pairing(layout, pairs) })
+}
+
 // A map that has been accepted, with every way to pair its wards.
 pub type WardMap { pub readonly layout: Layout, pub readonly pairings: List<Pairs> }
   claim every ward: Ward { has_lawful_shape(@layout, ward) }
@@ -30,9 +35,7 @@ pub fn shape_fault(layout: Layout, ward: Ward) -> MapFault? {
 
 // Fails with the first fault that it finds.
 pub fn WardMap.accept(layout: Layout) -> WardMap {
-  claim succeeds
-    == ((every ward: Ward { has_lawful_shape(layout, ward) })
-      and (any pairs: Pairs { is_pairing(layout, pairs) }))
+  claim succeeds == is_lawful_map(layout)
   claim if succeeds { result.layout == layout }
 
   for ward in 0..ward_count {
@@ -41,6 +44,7 @@ pub fn WardMap.accept(layout: Layout) -> WardMap {
 
   pairings = Pairs().completions(layout.borders())
   if pairings.is_empty() { fail MapFault.cannot_be_paired }
+  prove is_pairing(layout, pairings[0])
   WardMap { layout, pairings }
 }
 

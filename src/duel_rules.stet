@@ -1,0 +1,65 @@
+// What one line from the player may do to a duel. Only claims use these definitions.
+part of duel
+
+// Nobody has moved or voted, and no dice have been rolled. The player may have left.
+spec fn stands_still(before: Duel, after: Duel) -> Bool {
+  after.outlook == before.outlook
+    and after.seats == before.seats
+    and identical(after.city_dice, before.city_dice)
+    and identical(after.map_dice, before.map_dice)
+    and match after.phase {
+      :drawing(_) => before.phase is :drawing(_)
+      :pairing(turn) => before.phase is :pairing(earlier) and turn.map == earlier.map
+      :interval(_) => after.phase == before.phase
+      :over => true
+    }
+}
+
+// Households have moved as the trends said, and then these districts have voted.
+spec fn holds_election(before: Duel, districts: Districts, after: Duel) -> Bool {
+  trends.could_wake_as(before.outlook.city, before.outlook.trends, after.outlook.city)
+    and after.outlook.city.has_same_voters(before.outlook.city)
+    and after.seats == before.seats + election.count(districts, after.outlook.city)
+    and identical(after.map_dice, before.map_dice)
+    and if before.seats.is_empty() { after.phase is :interval(_) } else { after.phase is :over }
+}
+
+spec fn can_hand_in(duel: Duel) -> Bool {
+  match duel.phase {
+    :drawing(turn) => ward_map.is_lawful_map(turn.draft)
+    :pairing(turn) => ward_map.is_pairing(turn.map.layout, turn.pairs)
+    :interval(_) | :over => false
+  }
+}
+
+// The districts are those that the two sides made.
+spec fn are_agreed(duel: Duel, districts: Districts) -> Bool {
+  match duel.phase {
+    :drawing(turn) => districts.map.layout == turn.draft
+    :pairing(turn) => districts.map == turn.map and districts.pairs == turn.pairs
+    :interval(_) | :over => false
+  }
+}
+
+spec fn begins_election(duel: Duel, role: Role) -> Bool {
+  match role {
+    :draw => duel.phase is :drawing(_)
+    :pair => duel.phase is :pairing(_)
+  }
+}
+
+spec fn reverses_roles(before: Duel, after: Duel) -> Bool {
+  before.phase is :interval(_)
+    and after.outlook.city == before.outlook.city
+    and after.seats == before.seats
+    and begins_election(after, if before.setup.first_role == :draw { :pair } else { :draw })
+}
+
+spec fn is_lawful_step(before: Duel, after: Duel) -> Bool {
+  after.setup == before.setup
+    and (stands_still(before, after)
+      or (any districts: Districts {
+        are_agreed(before, districts) and holds_election(before, districts, after)
+      })
+      or reverses_roles(before, after))
+}
