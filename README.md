@@ -47,6 +47,9 @@ A vote is *wasted* if its party didn't win that seat, or already had just over h
   handed in, after the move. The second starts from where people moved to, with the roles reversed,
   and ends the duel. `done` never refuses a lawful map or pairing, and a refused command changes
   nothing.
+- The computer knows no more about the night than you do. Its pairing depends only on its level, your
+  map, and the city and trends as they stand. Its map depends only on its level, that city, those
+  trends, and dice of its own. Neither depends on the dice that decide the night.
 - The computer overlooks no lawful pairing: given each district's forecast, it picks one with the
   highest total.
 

@@ -44,7 +44,7 @@ pub type Duel {
 pub fn Duel.new(setup: Setup) -> Duel {
   claim result.setup == setup
     and result.seats.is_empty()
-    and begins_election(result, setup.first_role)
+    and begins_election(result, setup.first_role, random.stream(setup.seed, 1))
 
   var city_dice = random.stream(setup.seed, 0)
   outlook = Outlook { city: City.generate(edit city_dice), trends: [] }
@@ -73,7 +73,7 @@ pub fn Duel.opening(self) -> Text {
 }
 
 fn Duel.begin_election(edit self, role: Role) {
-  claim begins_election(self, role)
+  claim begins_election(self, role, old @map_dice)
   claim @setup == old @setup and @outlook.city == old @outlook.city and @seats == old @seats
 
   @outlook.trends = trends.post(@outlook.city, edit @city_dice)
@@ -118,7 +118,7 @@ fn Duel.help(self) -> Text {
 
 pub fn Duel.respond(edit self, line: Str) -> Text {
   // Votes are counted after the move, in the districts that were agreed, and then the roles
-  // reverse.
+  // reverse. The computer's moves don't depend on the dice that decide the night.
   claim is_lawful_step(old self, self)
 
   @obey(command.parse(line)) catch refusal { "{refusal.message}\n" }

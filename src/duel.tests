@@ -140,6 +140,53 @@ test "hints improve a map, and a test of it foretells the computer's pairing" {
   expect duel.respond("done").contains("You can expect {expectation}")
 }
 
+// Returns the same duel, with other dice for the coming night.
+fn with_another_night(duel: Duel, seed: Size) -> Duel {
+  Duel { ..duel, setup: Setup { ..duel.setup, seed }, city_dice: random.new(seed) }
+}
+
+fn before_the_night(text: Str) -> Str { text.cut_text("Overnight, the moving vans").0 }
+
+test "the computer's pairing and the advice on a map are the same, however the night will go" {
+  var duel = new_duel(each(1..=4), :draw, each(Level.all))
+  var twins = [5, 6, 7].map(seed => with_another_night(duel, seed))
+  for line in ["show", "hint", "test", "done"] {
+    answer = duel.respond(line)
+    for edit twin in twins {
+      expect before_the_night(twin.respond(line)) == before_the_night(answer)
+    }
+  }
+
+  for twin in twins {
+    expect twin.outlook.city != duel.outlook.city
+    expect twin.seats.map(seat => (seat.one, seat.other))
+      == duel.seats.map(seat => (seat.one, seat.other))
+  }
+}
+
+test "the advice on a pairing is the same, however the night will go" (seed: Size, other: Size) {
+  var duel = new_duel(seed, :pair)
+  var twin = with_another_night(duel, other)
+  for line in ["show", "options", "hint"] { expect twin.respond(line) == duel.respond(line) }
+  expect before_the_night(play_turn(edit twin)) == before_the_night(play_turn(edit duel))
+}
+
+// The night's dice also post the trends, so they can't be swapped before the computer draws.
+test "the computer's map can be drawn again without the night's dice, in either election" {
+  set_time_limit(120s)
+  level = each(Level.all)
+  first_role = each(Role.all)
+  var duel = new_duel(1, first_role, level), dice = random.stream(1, 1)
+  if first_role == :draw {
+    _ = mapmaker.neutral_map(edit dice)
+    _ = play_turn(edit duel)
+    _ = duel.respond("")
+  }
+
+  :pairing(turn) = duel.phase else panic("it's the player's turn to pair")
+  expect turn.map.layout == computer.draw(level, duel.outlook, :wrens, edit dice).layout
+}
+
 test "the warning of a dead end fits in 80 columns" {
   var duel = new_duel(0, :pair)
   _ = duel.respond("ED")

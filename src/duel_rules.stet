@@ -32,27 +32,53 @@ spec fn can_hand_in(duel: Duel) -> Bool {
   }
 }
 
-// The districts are those that the two sides made.
+// The districts are those that the two sides made. If the computer paired them, it went by nothing
+// but its level, the map, and the city and trends that the player was shown.
 spec fn are_agreed(duel: Duel, districts: Districts) -> Bool {
   match duel.phase {
-    :drawing(turn) => districts.map.layout == turn.draft
+    :drawing(turn) => {
+      reply =
+        computer.pair(duel.setup.level, duel.outlook, duel.setup.player.rival(), districts.map)
+      districts.map.layout == turn.draft and districts.pairs == reply.pairs
+    }
     :pairing(turn) => districts.map == turn.map and districts.pairs == turn.pairs
     :interval(_) | :over => false
   }
 }
 
-spec fn begins_election(duel: Duel, role: Role) -> Bool {
+// The player has this role. If the computer drew the map, it went by nothing but its level, these
+// dice, and the city and trends that the player is shown. Nothing else has touched those dice.
+spec fn begins_election(duel: Duel, role: Role, map_dice: Rng) -> Bool {
   match role {
-    :draw => duel.phase is :drawing(_)
-    :pair => duel.phase is :pairing(_)
+    :draw => duel.phase is :drawing(_) and identical(duel.map_dice, dice_after_draft(map_dice))
+    :pair => {
+      (map, dice) =
+        computers_map(duel.setup.level, duel.outlook, duel.setup.player.rival(), map_dice)
+      duel.phase is :pairing(turn) and turn.map == map and identical(duel.map_dice, dice)
+    }
   }
+}
+
+// A claim can't call a function that rolls dice, so these two roll a copy.
+fn dice_after_draft(take dice: Rng) -> Rng {
+  _ = mapmaker.neutral_map(edit dice)
+  dice
+}
+
+fn computers_map(level: Level, outlook: Outlook, party: Party, take dice: Rng) -> (WardMap, Rng) {
+  map = computer.draw(level, outlook, party, edit dice)
+  (map, dice)
 }
 
 spec fn reverses_roles(before: Duel, after: Duel) -> Bool {
   before.phase is :interval(_)
     and after.outlook.city == before.outlook.city
     and after.seats == before.seats
-    and begins_election(after, if before.setup.first_role == :draw { :pair } else { :draw })
+    and begins_election(
+      after,
+      if before.setup.first_role == :draw { :pair } else { :draw },
+      before.map_dice,
+    )
 }
 
 spec fn is_lawful_step(before: Duel, after: Duel) -> Bool {
