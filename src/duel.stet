@@ -119,13 +119,13 @@ fn Duel.help(self) -> Text {
 pub fn Duel.respond(edit self, line: Str) -> Text {
   // Votes are counted after the move, in the districts that were agreed, and then the roles
   // reverse. The computer's moves don't depend on the dice that decide the night.
-  claim is_lawful_step(old self, self)
+  claim is_lawful_step(old self, self, result)
 
   @obey(command.parse(line)) catch refusal { "{refusal.message}\n" }
 }
 
 fn Duel.obey(edit self, order: Command) -> Text {
-  claim is_lawful_step(old self, self)
+  claim if succeeds { is_lawful_step(old self, self, result) }
 
   // A command that's refused changes nothing.
   claim if fails { identical(self, old self) }
@@ -189,6 +189,7 @@ fn Duel.answer_pairing(edit self, districts: Districts) -> Text {
 fn Duel.hold_election(edit self, districts: Districts) -> Text {
   claim @setup == old @setup and holds_election(old self, districts, self)
   claim @seats.size > old @seats.size
+  claim reports_election(old self, districts, self, result)
 
   evening = election.count(districts, @outlook.city)
   moves = trends.roll(@outlook.trends, edit @city_dice)
@@ -198,6 +199,10 @@ fn Duel.hold_election(edit self, districts: Districts) -> Text {
   var text = "{report.overnight(moves)}\n"
   text += picture.draw(@outlook, @setup.player, districts.map.layout, districts.pairs, [])
   text += "\n{report.returns(seats, evening)}\n{report.seats_and_votes(seats)}\n"
+
+  // These two steps make the proof much quicker.
+  prove text.contains(report.returns(seats, evening))
+  prove text.contains(report.seats_and_votes(seats))
 
   is_first = @seats.is_empty()
   @seats.extend(seats)

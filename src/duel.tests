@@ -1,3 +1,4 @@
+import ./audit { Auditor }
 import ./grid { Block }
 import ./samples
 import ./wards { Ward, ward_name }
@@ -51,6 +52,41 @@ test "the votes are counted after the move, and the second election starts from 
   for block in grid.all_blocks {
     if evening.trends.any(trend => trend.from == block or trend.to == block) { continue }
     expect morning.blocks[block] == evening.city.blocks[block]
+  }
+}
+
+// Plays both elections, and returns all that was printed about their results.
+fn play_audited(setup: Setup) -> Text {
+  var duel = Duel(setup), printed = ""
+  var auditor = Auditor(duel.outlook.city, setup.player)
+  for _ in 0..2 {
+    if duel.phase is :interval(_) { _ = duel.respond("") }
+    if duel.phase is :pairing(turn) { _ = duel.respond(report.pair_names(turn.map.pairings[0])) }
+    board = duel.respond("show")
+    results = duel.respond("done")
+    auditor.check_election(board, results)
+    if not duel.is_over() { expect results.ends_with(duel.respond("show")) }
+    printed += results
+  }
+
+  printed
+}
+
+test "the printed results agree with a recount" (seed: Size, player: Party, first_role: Role) {
+  _ = play_audited(Setup { seed, player, level: :easy, first_role })
+}
+
+test "the recount covers ties, seats that change overnight, and each way for a duel to end" {
+  var printed = ""
+  for seed in List.filled_by(40, seed => seed) + [704] {  // Draws are rare, but city 704 has one.
+    printed += play_audited(Setup { seed, player: :otters, level: :easy, first_role: :pair })
+  }
+
+  for words in [
+    "Vacant", "led last night", "tied last night", "You win", "The Wrens win", "fewer votes",
+    "is drawn",
+  ] {
+    expect printed.contains(words)
   }
 }
 

@@ -24,6 +24,20 @@ spec fn holds_election(before: Duel, districts: Districts, after: Duel) -> Bool 
     and if before.seats.is_empty() { after.phase is :interval(_) } else { after.phase is :over }
 }
 
+// The answer has the tables for the morning's count. If that ends the duel, it goes on to the table
+// and the verdict for both elections. How those are laid out is only tested.
+spec fn reports_election(before: Duel, districts: Districts, after: Duel, answer: Str) -> Bool {
+  morning = election.count(districts, after.outlook.city)
+  evening = election.count(districts, before.outlook.city)
+  answer.contains(report.returns(morning, evening))
+    and answer.contains(report.seats_and_votes(morning))
+    and if after.phase is :over {
+      answer.ends_with(
+        "BOTH ELECTIONS\n{report.seats_and_votes(after.seats)}\n{report.verdict(after.seats, after.setup.player)}"
+      )
+    }
+}
+
 spec fn can_hand_in(duel: Duel) -> Bool {
   match duel.phase {
     :drawing(turn) => ward_map.is_lawful_map(turn.draft)
@@ -81,11 +95,13 @@ spec fn reverses_roles(before: Duel, after: Duel) -> Bool {
     )
 }
 
-spec fn is_lawful_step(before: Duel, after: Duel) -> Bool {
+spec fn is_lawful_step(before: Duel, after: Duel, answer: Str) -> Bool {
   after.setup == before.setup
     and (stands_still(before, after)
       or (any districts: Districts {
-        are_agreed(before, districts) and holds_election(before, districts, after)
+        are_agreed(before, districts)
+          and holds_election(before, districts, after)
+          and reports_election(before, districts, after, answer)
       })
       or reverses_roles(before, after))
 }

@@ -1,0 +1,142 @@
+// An observer who knows the first evening's city, reads what the game prints, and counts the votes
+// again. It uses none of the game's code for moving, counting or reporting.
+import ./city { City, Party }
+
+// A district's votes. Like every such pair here, the Otters' number comes first.
+type Tally = [Int; 2]
+
+const parties: List<Text> = ["Otters", "Wrens"]
+
+pub type Auditor { player: Int, blocks: List<Tally>, districts: List<Tally> }
+
+pub fn Auditor.new(city: City, player: Party) -> Auditor {
+  Auditor {
+    player: if player == :otters { 0 } else { 1 },
+    blocks: city.blocks.map(votes => [Int(votes.otters), Int(votes.wrens)]),
+    districts: [],
+  }
+}
+
+// `board` is the last that the player saw before `done`, and `results` is the answer to that.
+pub fn Auditor.check_election(edit self, board: Str, results: Str) {
+  wards = @read_picture(board)
+  evening = copy @blocks
+  @follow_moves(rows_under("Tonight's trends:", board), rows_under("Overnight,", results))
+  expect @read_picture(results) == wards
+
+  rows = rows_under("District  Otters  Wrens  Seat", results)
+  names = rows.map(row => row.cut(' ').0)
+  expect names.join("").bytes.sorted() == "ABCDEFGHIJKL".bytes
+  for i, name in names {
+    votes = tally(@blocks, wards, name)
+    expect rows[i] == district_row(name, votes, tally(evening, wards, name))
+    @districts.push(votes)
+  }
+
+  (this_election, both) = results.cut_text("BOTH ELECTIONS\n")
+  expect rows_under("Votes", this_election) == summary(@districts.last_items(6))
+  expect (both is not none) == (@districts.size == 12)
+  if both is some(ending) {
+    expect rows_under("Votes", ending) == summary(@districts)
+    expect ending.lines().last() == verdict(@districts, @player)
+  }
+}
+
+// Returns the lines from a heading to the next blank one, with single spaces between their words.
+fn rows_under(heading: Str, text: Str) -> List<Text> {
+  below = text.cut_text(heading).1 else panic("{heading} isn't printed")
+  below.cut_text("\n\n").0.lines()[1..].map(line => line.words().list().join(" "))
+}
+
+fn number(word: Str) -> Int { word.trim().to_int() else panic("{word} isn't a number") }
+fn block_named(name: Str) -> Int { 6 * (Int(name[1]) - Int('1')) + Int(name[0]) - Int('a') }
+
+// Checks the lead that's shown in each block, and returns each block's ward.
+fn Auditor.read_picture(self, text: Str) -> Text {
+  var wards = ""
+  for line in text.lines() {
+    if not line.starts_with("{wards.size / 6 + 1} │") { continue }
+    for cell in line.char_list()[3..51].chunks(8) {
+      votes = @blocks[wards.size]
+      expect number("{cell[2]}{cell[3]}{cell[4]}") == votes[@player] - votes[1 - @player]
+      wards.push_char(cell[1])
+    }
+  }
+
+  expect wards.size == 36
+  wards
+}
+
+fn Auditor.follow_moves(edit self, posted: [Text], moved: [Text]) {
+  expect posted.size == 4 and moved.size == 4
+  for i, trend in posted {
+    [from, _, to, fewest, _, most, party, ..] = trend.words().list() else panic("not a trend")
+    households = number(moved[i].words().list()[3])
+    expect moved[i].starts_with("{from} → {to} {households} {party} household")
+    expect number(fewest) <= households <= number(most)
+
+    side = parties.find("{party}s") else panic("not a party")
+    @blocks[block_named(from)][side] -= households
+    @blocks[block_named(to)][side] += households
+    expect @blocks[block_named(from)][side] >= 0
+  }
+}
+
+fn tally(blocks: [Tally], wards: Str, district: Str) -> Tally {
+  var total: Tally = [0, 0]
+  for block, votes in blocks {
+    if district.has(wards[block]) { total = [total[0] + votes[0], total[1] + votes[1]] }
+  }
+
+  total
+}
+
+fn wins(votes: Tally, side: Int) -> Bool { votes[side] > votes[1 - side] }
+
+fn holder(votes: Tally) -> Str {
+  if wins(votes, 0) { "Otters" } else if wins(votes, 1) { "Wrens" } else { "vacant" }
+}
+
+fn district_row(name: Str, morning: Tally, evening: Tally) -> Text {
+  row = "{name} {morning[0]} {morning[1]} {holder(morning)}"
+  if holder(evening) == holder(morning) { return row }
+  if holder(evening) == "vacant" { return "{row} (it was tied last night)" }
+  "{row} (the {holder(evening)} led last night)"
+}
+
+fn ratio(part: Int, whole: Int) -> Text { (F64(part) / F64(whole)).to_fixed(1) }
+
+fn summary(districts: [Tally]) -> List<Text> {
+  turnout = districts.sum(votes => votes[0] + votes[1])
+  var rows = List<Text>()
+  for side, party in parties {
+    cast = districts.sum(votes => votes[side])
+    won = districts.filter(votes => wins(votes, side))
+    needed = won.sum(votes => (votes[0] + votes[1]) / 2 + 1)
+    shares =
+      "{cast} {ratio(100 * cast, turnout)}% {won.size} {ratio(100 * won.size, districts.size)}%"
+    rows.push("{party} {shares} {ratio(districts.size * cast, turnout)} seats {cast - needed}")
+  }
+
+  ties = districts.count(votes => votes[0] == votes[1])
+  if ties > 0 {
+    rows.push("Vacant {ties} {ratio(100 * ties, districts.size)}%")
+  }
+
+  rows
+}
+
+fn verdict(districts: [Tally], player: Int) -> Text {
+  for side, party in parties {
+    won = districts.count(votes => wins(votes, side))
+    lost = districts.count(votes => wins(votes, 1 - side))
+    who = if side == player { "You" } else { "The {party}" }
+    score = "{who} win the duel, {won.with_noun("seat", "seats")} to {lost}"
+    if won > lost { return "{score}." }
+    if won == lost and districts.sum(votes => votes[side] - votes[1 - side]) < 0 {
+      return "{score}, by needing fewer votes."
+    }
+  }
+
+  "The duel is drawn, in both seats and votes."
+}
