@@ -47,6 +47,7 @@ A vote is *wasted* if its party didn't win that seat, or already had just over h
   handed in, after the move. The second starts from where people moved to, with the roles reversed,
   and ends the duel. `done` never refuses a lawful map or pairing, and a refused command changes
   nothing.
+- More seats over both elections win the duel. If the seats are level, fewer votes win it.
 - The computer knows no more about the night than you do. Its pairing depends only on its level, your
   map, and the city and trends as they stand. Its map depends only on its level, that city, those
   trends, and dice of its own. Neither depends on the dice that decide the night.
@@ -56,6 +57,5 @@ A vote is *wasted* if its party didn't win that seat, or already had just over h
 ## What's only tested
 
 - What a district is worth. The forecasts are compared with an election after every possible night.
-- That the duel ends with the right winner.
 - That the search improves its maps, and that each level draws better ones than the last.
 - Making cities and trends, reading commands, the hints, and all that's printed.

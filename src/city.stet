@@ -8,6 +8,8 @@ pub table Party | title: Str | singular: Str {
 }
 
 pub fn Party.rival(self) -> Party {
+  claim result != self
+
   if self == :otters { :wrens } else { :otters }
 }
 
@@ -15,6 +17,9 @@ pub fn Party.rival(self) -> Party {
 pub data Votes { otters: Size = 0, wrens: Size = 0 }
 
 pub fn Votes.of(self, party: Party) -> Size {
+  claim if party == :otters { result == @otters }
+  claim if party == :wrens { result == @wrens }
+
   if party == :otters { @otters } else { @wrens }
 }
 

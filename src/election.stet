@@ -114,12 +114,18 @@ pub fn wasted_votes(seats: [Seat], party: Party) -> Int {
   })
 }
 
+pub spec fn wins_duel(seats: [Seat], party: Party) -> Bool {
+  won = seats.count(seat => seat.winner == party)
+  lost = seats.count(seat => seat.winner == party.rival())
+  needed_fewer =
+    seats.sum(seat => seat.votes.of(party)) < seats.sum(seat => seat.votes.of(party.rival()))
+  won > lost or (won == lost and needed_fewer)
+}
+
 // Returns who wins the duel with these seats, or none for a draw. If the seats are level, it's the
 // party that needed fewer votes for them, which offsets the head start that more voters give.
 pub fn champion(seats: [Seat]) -> Party? {
-  claim every party: Party {
-    if seats_won(seats, party) > seats_won(seats, party.rival()) { result == party }
-  }
+  claim every party: Party { (result == party) == wins_duel(seats, party) }
 
   Party.all.first_where(party => standing(seats, party) > standing(seats, party.rival()))
 }
