@@ -17,6 +17,13 @@ pub fn Auditor.new(city: City, player: Party) -> Auditor {
   }
 }
 
+pub fn Auditor.check_opening(self, opening: Str) {
+  own = @blocks.sum(votes => votes[@player])
+  theirs = @blocks.sum(votes => votes[1 - @player])
+  expect opening.contains("You lead the {parties[@player]}, with {own} households.")
+  expect opening.contains("The computer's {parties[1 - @player]} have {theirs}.")
+}
+
 // `board` is the last that the player saw before `done`, and `results` is the answer to that.
 pub fn Auditor.check_election(edit self, board: Str, results: Str) {
   wards = @read_picture(board)
@@ -27,6 +34,8 @@ pub fn Auditor.check_election(edit self, board: Str, results: Str) {
   rows = rows_under("District  Otters  Wrens  Seat", results)
   names = rows.map(row => row.cut(' ').0)
   expect names.join("").bytes.sorted() == "ABCDEFGHIJKL".bytes
+  check_walls(results, wards, names)
+  @check_panel(board, wards, evening)
   for i, name in names {
     votes = tally(@blocks, wards, name)
     expect rows[i] == district_row(name, votes, tally(evening, wards, name))
@@ -54,17 +63,54 @@ fn block_named(name: Str) -> Int { 6 * (Int(name[1]) - Int('1')) + Int(name[0]) 
 // Checks the lead that's shown in each block, and returns each block's ward.
 fn Auditor.read_picture(self, text: Str) -> Text {
   var wards = ""
-  for line in text.lines() {
-    if not line.starts_with("{wards.size / 6 + 1} │") { continue }
-    for cell in line.char_list()[3..51].chunks(8) {
-      votes = @blocks[wards.size]
-      expect number("{cell[2]}{cell[3]}{cell[4]}") == votes[@player] - votes[1 - @player]
+  for line in picture_rows(text) {
+    for cell in line[3..51].chunks(8) {
+      expect number("{cell[2]}{cell[3]}{cell[4]}") == lead(@blocks[wards.size], @player)
       wards.push_char(cell[1])
     }
   }
 
   expect wards.size == 36
   wards
+}
+
+fn picture_rows(text: Str) -> List<List<Char>> {
+  text.lines()
+    .filter(line => line.first_bytes(5).ends_with(" │") and line[0].is_digit())
+    .map(line => line.char_list())
+}
+
+// Blocks that are side by side have a wall between them just if they voted in different districts.
+fn check_walls(results: Str, wards: Str, districts: [Str]) {
+  for row, line in picture_rows(results) {
+    for column in 1..6 {
+      block = 6 * row + column
+      are_together = districts.any(name => name.has(wards[block - 1]) and name.has(wards[block]))
+      expect line[2 + 8 * column] == if are_together { ' ' } else { '│' }
+    }
+  }
+}
+
+// The panel beside the board gave each ward's or district's lead, and a range for the morning.
+fn Auditor.check_panel(self, board: Str, wards: Str, evening: [Tally]) {
+  var named = ""
+  for line in board.lines() {
+    if not line.contains("│") and not line.contains("─") { continue }
+    panel = line.char_list()[51..].map(char => "{char}").join("")
+    words = panel.words().list()
+    name = words.first() else continue
+    named.add(name)
+
+    // Only the drawing panel has a column for the ward's size.
+    [today, range, ..] = words[if name.size == 1 { 2 } else { 1 }..] else panic("too few columns")
+    (lowest, highest) = range.cut_text("..")
+    expect number(today) == lead(tally(evening, wards, name), @player)
+    expect number(lowest)
+      <= lead(tally(@blocks, wards, name), @player)
+      <= number(highest else lowest)
+  }
+
+  expect named.bytes.sorted() == "ABCDEFGHIJKL".bytes
 }
 
 fn Auditor.follow_moves(edit self, posted: [Text], moved: [Text]) {
@@ -91,7 +137,8 @@ fn tally(blocks: [Tally], wards: Str, district: Str) -> Tally {
   total
 }
 
-fn wins(votes: Tally, side: Int) -> Bool { votes[side] > votes[1 - side] }
+fn lead(votes: Tally, side: Int) -> Int { votes[side] - votes[1 - side] }
+fn wins(votes: Tally, side: Int) -> Bool { lead(votes, side) > 0 }
 
 fn holder(votes: Tally) -> Str {
   if wins(votes, 0) { "Otters" } else if wins(votes, 1) { "Wrens" } else { "vacant" }
@@ -133,7 +180,7 @@ fn verdict(districts: [Tally], player: Int) -> Text {
     who = if side == player { "You" } else { "The {party}" }
     score = "{who} win the duel, {won.with_noun("seat", "seats")} to {lost}"
     if won > lost { return "{score}." }
-    if won == lost and districts.sum(votes => votes[side] - votes[1 - side]) < 0 {
+    if won == lost and districts.sum(votes => lead(votes, side)) < 0 {
       return "{score}, by needing fewer votes."
     }
   }

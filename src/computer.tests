@@ -19,6 +19,16 @@ test "each level draws better maps than the one below" {
   expect normal + 0.5 < average_secured_lead(:hard)
 }
 
+test "only the easy level draws without reading the trends" {
+  set_time_limit(120s)
+  level = each(Level.all)
+  outlook = outlook_of(3)
+  var dice = random.new(3), same_dice = random.new(3)
+  informed = draw(level, outlook, :wrens, edit dice)
+  uninformed = draw(level, Outlook { ..outlook, trends: [] }, :wrens, edit same_dice)
+  expect (informed.layout == uninformed.layout) == (level == :easy)
+}
+
 test "only the easy level pairs without reading the trends" {
   outlook = Outlook {
     city: level_city(),

@@ -59,10 +59,12 @@ test "the votes are counted after the move, and the second election starts from 
 fn play_audited(setup: Setup) -> Text {
   var duel = Duel(setup), printed = ""
   var auditor = Auditor(duel.outlook.city, setup.player)
+  auditor.check_opening(duel.opening())
   for _ in 0..2 {
     if duel.phase is :interval(_) { _ = duel.respond("") }
     if duel.phase is :pairing(turn) { _ = duel.respond(report.pair_names(turn.map.pairings[0])) }
     board = duel.respond("show")
+    expect board.starts_with(report.posted_trends(duel.outlook.trends))
     results = duel.respond("done")
     auditor.check_election(board, results)
     if not duel.is_over() { expect results.ends_with(duel.respond("show")) }
@@ -174,6 +176,19 @@ test "hints improve a map, and a test of it foretells the computer's pairing" {
 
   expectation = last_test.lines().last() else panic("it has lines")
   expect duel.respond("done").contains("You can expect {expectation}")
+}
+
+test "the options and the review are for the player's party and the chosen level" (
+  seed: Size,
+  player: Party,
+) {
+  var duel = Duel(Setup { seed, player, level: :easy, first_role: :pair })
+  :pairing(turn) = copy duel.phase else panic("the player pairs first")
+  expect duel.respond("options") == turn.options(duel.outlook, player)
+
+  districts = turn.map.districts(turn.map.pairings[0]) else panic("it's lawful")
+  review = coach.review_pairing(duel.outlook, player, :easy, districts)
+  expect play_turn(edit duel).starts_with(review)
 }
 
 // Returns the same duel, with other dice for the coming night.
