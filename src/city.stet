@@ -75,8 +75,10 @@ pub fn City.generate(edit rng: Rng) -> City {
   }
 
   city.even_out(edit rng)
+
+  // No block has more than 17 of either party, which bounds the city's totals.
   proof sum_bounds(city.blocks, votes => votes.otters, 0, 17)
-  proof sum_bounds(city.blocks, votes => votes.wrens, 0, 17)
+  proof sum_bounds(city.blocks, votes => votes.wrens, 0, 17)  // The same goes for the Wrens.
   city
 }
 

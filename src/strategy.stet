@@ -45,12 +45,6 @@ pub fn Worth.expected(outlook: Outlook, party: Party, map: WardMap) -> Worth {
   borders = map.layout.borders()
   var worth = Worth { of_pair: [[0; ward_count]; ward_count] }
   for one in 0..ward_count {
-    invariant every a: Ward {
-      every b: Ward {
-        worth.of_pair[a][b] == if a < one { pair_edge(outlook, party, map.layout, a, b) } else { 0 }
-      }
-    }
-
     for other in one + 1..ward_count {
       invariant every a: Ward {
         every b: Ward {

@@ -39,6 +39,7 @@ pub fn post(city: City, edit rng: Rng) -> List<Trend> {
 
   var trends = List<Trend>(), unused = copy all_blocks
   for turn, lure in rng.sample(Lure.all, 2 * trends_per_party) {
+    // Each trend takes from a block that no earlier one has drawn on.
     invariant can_follow(city, trends)
     invariant every block in unused {
       every party: Party { trends.sum(trend => most_leaving(trend, party, block)) == 0 }
