@@ -133,6 +133,13 @@ fn Duel.obey(edit self, order: Command) -> Text {
   // A lawful map or pairing is never refused, and nothing but `done` hands it in.
   claim (@seats.size > old @seats.size) == (order is :keyword(:done) and can_hand_in(old self))
 
+  // Only `quit` ends the duel early, and Enter always goes on to the second election.
+  claim if @phase is :over and (old @phase) is not :over {
+    order is :keyword(:quit) or @seats.size > old @seats.size
+  }
+
+  claim if (old @phase) is :interval(_) and order is :blank { reverses_roles(old self, self) }
+
   match order {
     :keyword(:show) => return @show()
     :keyword(:help) => return @help()
