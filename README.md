@@ -43,19 +43,33 @@ A vote is *wasted* if its party didn't win that seat, or already had just over h
 - A new city's blocks have 13 to 17 households each, and neither party leads it by more than 6.
 - Each district's votes are those of its residents, so every voter is counted once. Its seat goes to
   the party with more votes there, and a tie leaves it vacant.
-- The duel keeps its order, whatever is typed. Each election is held on the map and pairs that were
-  handed in, after the move. The second starts from where people moved to, with the roles reversed,
-  and ends the duel. `done` never refuses a lawful map or pairing, and a refused command changes
-  nothing.
 - More seats over both elections win the duel. If the seats are level, fewer votes win it.
-- The computer knows no more about the night than you do. Its pairing depends only on its level, your
-  map, and the city and trends as they stand. Its map depends only on its level, that city, those
-  trends, and dice of its own. Neither depends on the dice that decide the night.
-- The computer overlooks no lawful pairing: given each district's forecast, it picks one with the
-  highest total.
+- The duel keeps its order, whatever is typed. Each election is held after the move, on the map and
+  pairs that were handed in. The second starts from where people moved to, with the roles reversed.
+  Only that election or `quit` ends the duel. `done` never refuses a lawful map or pairing, and a
+  refused command changes nothing. Reading a line as a command is only tested.
+- The answer to `done` includes the tables for the morning's count, and after the second election it
+  ends with the table and the verdict for both. That those show the numbers and the winner that
+  they're given is only tested, and so is printing the answer.
+- The computer knows no more about the night than the posted trends say. Its pairing depends only on
+  its party and level, your map, the evening's city and the trends. Its map depends only on its party
+  and level, that city, those trends and dice of its own, which the seed also sets. Neither depends
+  on the dice that decide the night. That the screen shows you the same leads and trends is only
+  tested.
+- The computer overlooks no lawful pairing of your map: it picks one whose districts' forecasts add
+  up to the most. At the easy level, those forecasts leave out the trends. That the forecasts are
+  right is only tested.
+
+Apart from making the move, nothing is proved never to crash or hang. Indexes and sums are checked at
+run time, and the rules above hold for every step that finishes.
 
 ## What's only tested
 
-- What a district is worth. The forecasts are compared with an election after every possible night.
+- The forecasts, which are compared with an election after every possible night.
+- All that's printed. A test reads the boards, the moves and the tables of whole duels, and counts
+  the votes again with code of its own.
+- That hints, `test` and `options` give good advice, and the same advice however the night will go.
+- That each number in a trend's range is equally likely, that there are two trends for each party,
+  and that a seed gives the same nights however you play.
 - That the search improves its maps, and that each level draws better ones than the last.
-- Making cities and trends, reading commands, the hints, and all that's printed.
+- Reading commands, changing a draft or a pairing, and `undo`.
