@@ -52,16 +52,16 @@ A vote is *wasted* if its party didn't win that seat, or already had just over h
   ends with the table and the verdict for both. That those show the numbers and the winner that
   they're given is only tested, and so is printing the answer.
 - The computer knows no more about the night than the posted trends say. Its pairing depends only on
-  its party and level, your map, the evening's city and the trends. Its map depends only on its party
-  and level, that city, those trends and dice of its own, which the seed also sets. Neither depends
-  on the dice that decide the night. That the screen shows you the same leads and trends is only
-  tested.
+  its party and level, your map, the evening's city and the trends. Its map depends only on its
+  party and level, that city, those trends and dice of its own, which the seed also sets. Neither
+  depends on the dice that decide the night. That the screen shows you the same leads and trends is
+  only tested.
 - The computer overlooks no lawful pairing of your map: it picks one whose districts' forecasts add
   up to the most. At the easy level, those forecasts leave out the trends. That the forecasts are
   right is only tested.
 
-Apart from making the move, nothing is proved never to crash or hang. Indexes and sums are checked at
-run time, and the rules above hold for every step that finishes.
+Apart from making the move, nothing is proved never to crash or hang. Indexes and sums are checked
+at run time, and the rules above hold for every step that finishes.
 
 ## What's only tested
 
