@@ -41,6 +41,7 @@ A vote is *wasted* if its party didn't win that seat, or already had just over h
   posted range, from its one block to its other, and nobody else moves. The trends never ask for
   more households than a block has, so the move can always be made.
 - A new city's blocks have 13 to 17 households each, and neither party leads it by more than 6.
+- The seed alone sets the city, the trends and the nights, however you play.
 - Each district's votes are those of its residents, so every voter is counted once. Its seat goes to
   the party with more votes there, and a tie leaves it vacant.
 - More seats over both elections win the duel. If the seats are level, fewer votes win it.
@@ -69,7 +70,6 @@ at run time, and the rules above hold for every step that finishes.
 - All that's printed. A test reads the boards, the moves and the tables of whole duels, and counts
   the votes again with code of its own.
 - That hints, `test` and `options` give good advice, and the same advice however the night will go.
-- That each number in a trend's range is equally likely, that there are two trends for each party,
-  and that a seed gives the same nights however you play.
+- That each number in a trend's range is equally likely, and that each party has two trends.
 - That the search improves its maps, and that each level draws better ones than the last.
 - Reading commands, changing a draft or a pairing, and `undo`.

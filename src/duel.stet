@@ -14,7 +14,7 @@ import ./mapmaker
 import ./pairing_turn { PairingTurn }
 import ./picture
 import ./report
-import ./trends
+import ./trends { Move, Trend }
 import ./ward_map { Districts, WardMap }
 
 pub type Role = draw | pair
@@ -42,9 +42,7 @@ pub type Duel {
   claim trends.can_follow(@outlook.city, @outlook.trends) and @outlook.city.is_countable()
 
 pub fn Duel.new(setup: Setup) -> Duel {
-  claim result.setup == setup
-    and result.seats.is_empty()
-    and begins_election(result, setup.first_role, random.stream(setup.seed, 1))
+  claim begins_duel(result, setup)
 
   var city_dice = random.stream(setup.seed, 0)
   outlook = Outlook { city: City.generate(edit city_dice), trends: [] }
@@ -73,7 +71,7 @@ pub fn Duel.opening(self) -> Text {
 }
 
 fn Duel.begin_election(edit self, role: Role) {
-  claim begins_election(self, role, old @map_dice)
+  claim posts_trends(self, old @city_dice) and begins_election(self, role, old @map_dice)
   claim @setup == old @setup and @outlook.city == old @outlook.city and @seats == old @seats
 
   @outlook.trends = trends.post(@outlook.city, edit @city_dice)

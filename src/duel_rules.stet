@@ -19,9 +19,17 @@ spec fn stands_still(before: Duel, after: Duel) -> Bool {
 spec fn holds_election(before: Duel, districts: Districts, after: Duel) -> Bool {
   trends.could_wake_as(before.outlook.city, before.outlook.trends, after.outlook.city)
     and after.outlook.city.has_same_voters(before.outlook.city)
+    and rolls_night(before, after)
     and after.seats == before.seats + election.count(districts, after.outlook.city)
     and identical(after.map_dice, before.map_dice)
     and if before.seats.is_empty() { after.phase is :interval(_) } else { after.phase is :over }
+}
+
+// The city's dice decided how many moved, and neither the map nor the computer's dice had a say.
+spec fn rolls_night(before: Duel, after: Duel) -> Bool {
+  (moves, dice) = rolled_moves(before.outlook.trends, before.city_dice)
+  trends.has_moved(before.outlook.city, moves, after.outlook.city)
+    and identical(after.city_dice, dice)
 }
 
 // The answer has the tables for the morning's count. If that ends the duel, it goes on to the table
@@ -60,6 +68,12 @@ spec fn are_agreed(duel: Duel, districts: Districts) -> Bool {
   }
 }
 
+// These dice posted the trends for this city, and are kept for the night.
+spec fn posts_trends(duel: Duel, city_dice: Rng) -> Bool {
+  (posted, dice) = posted_trends(duel.outlook.city, city_dice)
+  duel.outlook.trends == posted and identical(duel.city_dice, dice)
+}
+
 // The player has this role. If the computer drew the map, it went by nothing but its level, these
 // dice, and the city and trends that the player is shown. Nothing else has touched those dice.
 spec fn begins_election(duel: Duel, role: Role, map_dice: Rng) -> Bool {
@@ -73,7 +87,32 @@ spec fn begins_election(duel: Duel, role: Role, map_dice: Rng) -> Bool {
   }
 }
 
-// A claim can't call a function that rolls dice, so these two roll a copy.
+// The seed gives two separate sets of dice: one for the city and its nights, and one for the maps.
+spec fn begins_duel(duel: Duel, setup: Setup) -> Bool {
+  (city, city_dice) = new_city(random.stream(setup.seed, 0))
+  duel.setup == setup
+    and duel.seats.is_empty()
+    and duel.outlook.city == city
+    and posts_trends(duel, city_dice)
+    and begins_election(duel, setup.first_role, random.stream(setup.seed, 1))
+}
+
+// A claim can't call a function that rolls dice, so these five roll a copy.
+fn new_city(take dice: Rng) -> (City, Rng) {
+  city = City.generate(edit dice)
+  (city, dice)
+}
+
+fn posted_trends(city: City, take dice: Rng) -> (List<Trend>, Rng) {
+  posted = trends.post(city, edit dice)
+  (posted, dice)
+}
+
+fn rolled_moves(posted: [Trend], take dice: Rng) -> (List<Move>, Rng) {
+  moves = trends.roll(posted, edit dice)
+  (moves, dice)
+}
+
 fn dice_after_draft(take dice: Rng) -> Rng {
   _ = mapmaker.neutral_map(edit dice)
   dice
@@ -88,6 +127,7 @@ spec fn reverses_roles(before: Duel, after: Duel) -> Bool {
   before.phase is :interval(_)
     and after.outlook.city == before.outlook.city
     and after.seats == before.seats
+    and posts_trends(after, before.city_dice)
     and begins_election(
       after,
       if before.setup.first_role == :draw { :pair } else { :draw },
