@@ -118,25 +118,19 @@ pub fn Duel.respond(edit self, line: Str) -> Text {
   // Votes are counted after the move, in the districts that were agreed, and then the roles
   // reverse. The computer's moves don't depend on the dice that decide the night.
   claim is_lawful_step(old self, self, result)
+  claim if command_on(line) is some(order) { obeys(old self, order, self) }
+
+  // A line that can't be read, or is refused, changes nothing.
+  claim if command_on(line) is none { identical(self, old self) }
+  claim Duel.obey returned _ or identical(self, old self)
 
   @obey(command.parse(line)) catch refusal { "{refusal.message}\n" }
 }
 
 fn Duel.obey(edit self, order: Command) -> Text {
   claim if succeeds { is_lawful_step(old self, self, result) }
-
-  // A command that's refused changes nothing.
   claim if fails { identical(self, old self) }
-
-  // A lawful map or pairing is never refused, and nothing but `done` hands it in.
-  claim (@seats.size > old @seats.size) == (order is :keyword(:done) and can_hand_in(old self))
-
-  // Only `quit` ends the duel early, and Enter always goes on to the second election.
-  claim if @phase is :over and (old @phase) is not :over {
-    order is :keyword(:quit) or @seats.size > old @seats.size
-  }
-
-  claim if (old @phase) is :interval(_) and order is :blank { reverses_roles(old self, self) }
+  claim obeys(old self, order, self)
 
   match order {
     :keyword(:show) => return @show()

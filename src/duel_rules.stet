@@ -145,3 +145,27 @@ spec fn is_lawful_step(before: Duel, after: Duel, answer: Str) -> Bool {
       })
       or reverses_roles(before, after))
 }
+
+// Which step a command takes. What it does to a draft or a pairing is only tested.
+spec fn obeys(before: Duel, order: Command, after: Duel) -> Bool {
+  has_voted = after.seats.size > before.seats.size
+
+  // A lawful map or pairing is never refused, and nothing but `done` hands it in.
+  has_voted == (order is :keyword(:done) and can_hand_in(before))
+    // Only `quit` ends the duel early.
+    and (if after.phase is :over and before.phase is not :over {
+      order is :keyword(:quit) or has_voted
+    })
+    // Enter and `done` go on to the second election, and nothing else does.
+    and (if before.phase is :interval(_) and order is not :keyword(:quit) {
+      if order is :blank | :keyword(:done) {
+        reverses_roles(before, after)
+      } else {
+        identical(after, before)
+      }
+    })
+}
+
+fn command_on(line: Str) -> Command? {
+  command.parse(line) catch _ { return none }
+}
