@@ -48,7 +48,8 @@ A vote is *wasted* if its party didn't win that seat, or already had just over h
 - The duel keeps its order, whatever is typed. Each election is held after the move, on the map and
   pairs that were handed in. The second starts from where people moved to, with the roles reversed.
   Only that election or `quit` ends the duel. `done` never refuses a lawful map or pairing, and a
-  refused command changes nothing. Reading a line as a command is only tested.
+  refused line changes nothing. Nor does asking for advice or help. Reading a line as a command is
+  only tested.
 - The answer to `done` includes the tables for the morning's count, and after the second election it
   ends with the table and the verdict for both. That those show the numbers and the winner that
   they're given is only tested, and so is printing the answer.

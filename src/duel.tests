@@ -1,7 +1,7 @@
 import ./audit { Auditor }
 import ./grid { Block }
 import ./samples
-import ./wards { Ward, ward_name }
+import ./wards { Layout, Ward, ward_name }
 
 fn new_duel(seed: Size, first_role: Role, level: Level = :easy) -> Duel {
   Duel(Setup { seed, player: :otters, level, first_role })
@@ -113,6 +113,69 @@ test "undo takes back a change in either role, and a refused line leaves nothing
   expect duel.respond("undo") == "There's nothing to undo.\n"
   expect duel.respond(change) != board
   expect duel.respond("undo") == board
+}
+
+// A change to a draft or a pairing, or a request that mustn't disturb it.
+type Edit = change(u8, u8) | undo | look(u8)
+
+// Ends by undoing everything, so that no part of the history goes unread.
+fn and_back(edits: List<Edit>) -> List<Edit> { edits + List.filled(edits.size, Edit.undo) }
+
+fn look(edit duel: Duel, choice: u8) {
+  _ = duel.respond(["", "show", "hint", "test", "options", "nonsense"][choice % 6])
+}
+
+test "a draft is what was typed, less what was undone" (edits: List<Edit>) {
+  var duel = new_duel(1, :draw)
+  :drawing(first) = copy duel.phase else panic("the player draws first")
+  var drafts: List<Layout> = [first.draft]
+  for step in and_back(edits) {
+    match step {
+      :change(ward, block) => {
+        _ = duel.respond("{ward_name(ward % 12)} {grid.block_name(block % 36)}")
+        var draft = copy drafts[drafts.size - 1]
+        draft.ward_of[block % 36] = ward % 12
+        if draft != drafts.last() { drafts.push(draft) }
+      }
+      :undo => {
+        expect (duel.respond("undo") == "There's nothing to undo.\n") == (drafts.size == 1)
+        if drafts.size > 1 { _ = drafts.pop() }
+      }
+      :look(choice) => look(edit duel, choice)
+    }
+
+    expect duel.phase is :drawing(turn) and turn.draft == drafts.last()
+  }
+}
+
+test "a pairing is what was typed, less what was undone" (edits: List<Edit>) {
+  var duel = new_duel(1, :pair)
+  :pairing(first) = copy duel.phase else panic("the player pairs first")
+  borders = first.map.layout.borders()
+  var pairings: List<List<(Ward, Ward)>> = [[]]
+  for step in and_back(edits) {
+    match step {
+      :change(ward, choice) => {
+        one: Ward = ward % 12
+        neighbors = wards.all_wards.filter(other => borders[one][other])
+        other = neighbors[choice % neighbors.size]
+        _ = duel.respond(report.pair_name(one, other))
+        var made = pairings[pairings.size - 1].filter(
+          ((a, b)) => not [one, other].has(a) and not [one, other].has(b)
+        )
+        made.push((min(one, other), max(one, other)))
+        made.sort()
+        if made != pairings.last() { pairings.push(made) }
+      }
+      :undo => {
+        expect (duel.respond("undo") == "There's nothing to undo.\n") == (pairings.size == 1)
+        if pairings.size > 1 { _ = pairings.pop() }
+      }
+      :look(choice) => look(edit duel, choice)
+    }
+
+    expect duel.phase is :pairing(turn) and turn.pairs.list() == pairings.last()
+  }
 }
 
 test "a seed gives the same nights, however the duel is played" (seed: Size, player: Party) {

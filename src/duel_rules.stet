@@ -156,6 +156,10 @@ spec fn obeys(before: Duel, order: Command, after: Duel) -> Bool {
     and (if after.phase is :over and before.phase is not :over {
       order is :keyword(:quit) or has_voted
     })
+    // Asking to see something changes nothing, not even what `undo` will take back.
+    and (if order is :keyword(:show | :help | :rules | :hint | :test | :options) {
+      identical(after, before)
+    })
     // Enter and `done` go on to the second election, and nothing else does.
     and (if before.phase is :interval(_) and order is not :keyword(:quit) {
       if order is :blank | :keyword(:done) {
