@@ -84,7 +84,8 @@ pub fn City.generate(edit rng: Rng) -> City {
 
 // Returns how many households the nearest of a party's strongholds wins over in this block.
 fn pull(strongholds: [Block], block: Block) -> Int {
-  strongholds.map(center => max(4 - grid.distance(center, block), 0)).max() else 0
+  strongholds.map(center => max(4 - grid.distance(center, block), 0)).max()
+    else panic("each party has a stronghold")
 }
 
 // Gives households of the leading party to the other, until the race is close.
