@@ -1,11 +1,24 @@
 # Notes
 
 ## Open questions
+- Should the two parties be equally good to lead? Here a block's odd household goes to the Wrens, so
+  they have more voters in about 3 cities of 4, and level seats then go to the Otters. When the hard
+  level plays itself, the Otters win about 56% of the duels. Tossing a coin for that household in
+  `City.generate` makes it 50%, but gives every seed a different city.
 - The spec doesn't say how small a ward is. Here the city is 6 by 6 blocks, and a map has 12 wards
-  of 2 to 4 blocks, which make 6 districts. So districts may differ in population.
+  of 2 to 4 blocks, which make 6 districts. So districts differ in population: the largest
+  typically has 1.8 times the voters of the smallest, and can have over 3 times. Should there be a
+  limit? It would refuse some maps and pairings that are lawful now.
 - The spec doesn't say when the duel ends, or who wins it. Here it's two elections, so that each
   side draws once, and the side with more seats over both wins. If the seats are level, the side
-  that needed fewer votes wins, and if those are level too, it's a draw.
+  that needed fewer votes wins, and if those are level too, it's a draw. Between equal
+  players the seats are level in 3 or 4 duels of 10, and those go to the party that began with fewer
+  voters.
+- Should the night be kept from a player who looks for it? Here the city's number is shown, and
+  playing that seed in another window tells how many will move. Showing the number only at the end
+  would stop that for a random city.
+- Should the easy level always improve its map? Here its search is so short that it keeps its first,
+  random map about half of the time.
 
 ## Rules that always hold
 1. Every block belongs to exactly one ward, and every ward is in one piece.
@@ -24,8 +37,11 @@
   a trend's range is equally likely. The second election starts from where people moved to.
 - A draft may break the rules until it's handed in. A line with a mistake in it changes nothing.
 - A seed fixes the city, the trends and the nights, whatever the other options and moves are.
+- Between the elections, `done` goes on to the second, as Enter does.
 - The end of the input leaves the duel, as `quit` does, with exit code 0. Nothing is saved.
 - Hints are free and unlimited. They use only the city and the posted trends, as the computer does.
 - The best pairing is the one with the largest expected lead in seats, so it may prefer a vacant
   seat to a lost one.
+- Expected seats are shown to two places but compared exactly, so a better pairing or a hint may
+  show the same numbers as what you have.
 - A chance of winning is rounded down, so 100% is certain. A small one is shown as <1%, and not 0%.

@@ -51,8 +51,8 @@ A vote is *wasted* if its party didn't win that seat, or already had just over h
   refused line changes nothing. Nor does asking for advice or help. Reading a line as a command is
   only tested.
 - The answer to `done` includes the tables for the morning's count, and after the second election it
-  ends with the table and the verdict for both. That those show the numbers and the winner that
-  they're given is only tested, and so is printing the answer.
+  ends with the table and the verdict for both. That those show the right numbers and name the right
+  winner is only tested, and so is printing the answer.
 - The computer knows no more about the night than the posted trends say. Its pairing depends only on
   its party and level, your map, the evening's city and the trends. Its map depends only on its
   party and level, that city, those trends and dice of its own, which the seed also sets. Neither
@@ -73,4 +73,4 @@ at run time, and the rules above hold for every step that finishes.
 - That hints, `test` and `options` give good advice, and the same advice however the night will go.
 - That each number in a trend's range is equally likely, and that each party has two trends.
 - That the search improves its maps, and that each level draws better ones than the last.
-- Reading commands, changing a draft or a pairing, and `undo`.
+- Reading the options and the commands, changing a draft or a pairing, and `undo`.
