@@ -1,5 +1,6 @@
+import ./city { City, Votes }
 import ./election
-import ./samples { every_night, ladder, level_city, outlook_of, trend_of }
+import ./samples { every_night, ladder, layout_of, level_city, outlook_of, trend_of }
 import ./trends
 
 fn average_secured_lead(level: Level) -> F64 {
@@ -58,4 +59,40 @@ test "no pairing would do better than the computer's, over every possible night"
 
   chosen = map.pairings.find(pair(level, outlook, party, map).pairs) else panic("it's lawful")
   expect leads[chosen] == leads.max() and leads[chosen] != leads.min()
+}
+
+// Holds an election on each pairing, and returns the mapmaker's lead in its worst one.
+fn lead_if_nobody_moves(city: City, mapmaker: Party, map: WardMap) -> Int {
+  leads = map.pairings.map(pairs => {
+    seats = election.count(map.districts(pairs) else panic("it's lawful"), city)
+    election.seats_won(seats, mapmaker) - election.seats_won(seats, mapmaker.rival())
+  })
+
+  leads.min() else panic("a map has a pairing")
+}
+
+test "the easy level finds a gain that its search wanders past" {
+  otters: [Size; 36] = [
+    6, 7, 4, 6, 7, 6, 4, 8, 5, 2, 8, 9, 8, 8, 6, 9, 7, 8, 8, 7, 5, 7, 10, 11, 9, 10, 8, 8, 9, 11, 8,
+    10, 7, 7, 9, 9,
+  ]
+  wrens: [Size; 36] = [
+    9, 7, 13, 11, 9, 10, 9, 9, 11, 13, 9, 6, 5, 5, 10, 8, 8, 6, 6, 7, 11, 9, 5, 2, 6, 7, 5, 8, 6, 6,
+    7, 4, 10, 6, 5, 8,
+  ]
+  var city = level_city()
+  for block, edit votes in city.blocks {
+    votes = Votes { otters: otters[block], wrens: wrens[block] }
+  }
+
+  var dice = random.stream(3, 1), clerks_dice = random.stream(3, 1)
+  draft = mapmaker.neutral_map(edit clerks_dice)
+  expect draft.layout == layout_of("AABBBB AACDEE CCCDDE FGGHHH FIJKLL FIJKKK")
+  expect lead_if_nobody_moves(city, :wrens, draft) == 2 - 4
+
+  a4_in_g = WardMap.accept(layout_of("AABBBB AACDEE CCCDDE GGGHHH FIJKLL FIJKKK"))
+  expect lead_if_nobody_moves(city, :wrens, a4_in_g) == 2 - 3
+
+  map = draw(:easy, Outlook { city, trends: [] }, :wrens, edit dice)
+  expect lead_if_nobody_moves(city, :wrens, map) > 2 - 4
 }
