@@ -17,8 +17,22 @@ fn Level.view_of(self, outlook: Outlook) -> Outlook {
 }
 
 pub fn draw(level: Level, outlook: Outlook, party: Party, edit rng: Rng) -> WardMap {
+  // It improves on the clerk's draft, though the easy level judges maps as if nobody would move.
+  claim mapmaker.improves_on(
+    if level == :easy { Outlook { city: outlook.city, trends: [] } } else { outlook },
+    party,
+    clerks_draft(old rng),
+    result,
+  )
+
   start = mapmaker.neutral_map(edit rng)
   mapmaker.improve(level.view_of(outlook), party, start, level.search_steps, edit rng)
+}
+
+// A claim can't call a function that rolls dice, so this rolls a copy.
+fn clerks_draft(rng: Rng) -> WardMap {
+  var dice = copy rng
+  mapmaker.neutral_map(edit dice)
 }
 
 pub fn pair(level: Level, outlook: Outlook, party: Party, map: WardMap) -> Districts {

@@ -1,6 +1,8 @@
-import ./city { City, Votes }
+import ./city { Votes }
 import ./election
-import ./samples { every_night, ladder, layout_of, level_city, outlook_of, trend_of }
+import ./samples {
+  every_night, ladder, layout_of, lead_if_nobody_moves, level_city, outlook_of, trend_of,
+}
 import ./trends
 
 fn average_secured_lead(level: Level) -> F64 {
@@ -59,16 +61,6 @@ test "no pairing would do better than the computer's, over every possible night"
 
   chosen = map.pairings.find(pair(level, outlook, party, map).pairs) else panic("it's lawful")
   expect leads[chosen] == leads.max() and leads[chosen] != leads.min()
-}
-
-// Holds an election on each pairing, and returns the mapmaker's lead in its worst one.
-fn lead_if_nobody_moves(city: City, mapmaker: Party, map: WardMap) -> Int {
-  leads = map.pairings.map(pairs => {
-    seats = election.count(map.districts(pairs) else panic("it's lawful"), city)
-    election.seats_won(seats, mapmaker) - election.seats_won(seats, mapmaker.rival())
-  })
-
-  leads.min() else panic("a map has a pairing")
 }
 
 test "the easy level finds a gain that its search wanders past" {

@@ -1,6 +1,6 @@
 import ./audit { Auditor }
 import ./grid { Block }
-import ./samples
+import ./samples { lead_if_nobody_moves }
 import ./wards { Layout, Ward, ward_name }
 
 fn new_duel(seed: Size, first_role: Role, level: Level = :easy) -> Duel {
@@ -299,6 +299,29 @@ test "the computer's map can be drawn again without the night's dice, in either 
 
   :pairing(turn) = duel.phase else panic("it's the player's turn to pair")
   expect turn.map.layout == computer.draw(level, duel.outlook, :wrens, edit dice).layout
+}
+
+// This holds the elections themselves, and so doesn't depend on how the computer judges a map.
+test "the easy level's map is never worse than the clerk's, and is better if one block would gain" {
+  set_time_limit(120s)
+  seed = each(0..200)
+  drawing = new_duel(seed, :draw)
+  :drawing(clerks) = drawing.phase else panic("the player draws first")
+  :pairing(computers) = new_duel(seed, :pair).phase else panic("the player pairs first")
+  city = drawing.outlook.city
+  drafted = lead_if_nobody_moves(city, :wrens, clerks.finish())
+  handed_in = lead_if_nobody_moves(city, :wrens, computers.map)
+  if handed_in > drafted { return }
+
+  expect handed_in == drafted
+  for block in grid.all_blocks {
+    for ward in wards.all_wards {
+      var layout = copy clerks.draft
+      layout.ward_of[block] = ward
+      changed = WardMap.accept(layout) catch _ { continue }
+      expect lead_if_nobody_moves(city, :wrens, changed) <= drafted
+    }
+  }
 }
 
 test "the warning of a dead end fits in 80 columns" {

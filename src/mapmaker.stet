@@ -5,8 +5,8 @@ import ./city { Party }
 import ./forecast { Outlook }
 import ./grid { Block, block_count }
 import ./strategy { Worth }
-import ./ward_map { WardMap }
-import ./wards { Layout, Ward }
+import ./ward_map { WardMap, is_lawful_map }
+import ./wards { Layout, Ward, ward_count }
 
 // The search starts out willing to lose about this many seats in a step. From 0.15 to 0.6 did about
 // as well as each other in trials.
@@ -63,6 +63,50 @@ pub fn secured_lead(outlook: Outlook, mapmaker: Party, map: WardMap) -> F64 {
   -F64(worth.total(strategy.best_districts(map, worth).pairs)) / F64(outlook.night_count())
 }
 
+// Returns the map with this block in this ward, or none if that isn't lawful.
+fn reassigned(map: WardMap, block: Block, ward: Ward) -> WardMap? {
+  claim every layout: Layout {
+    if reassigns(map.layout, block, ward, layout) {
+      if result is some(changed) { changed.layout == layout } else { not is_lawful_map(layout) }
+    }
+  }
+
+  var layout = copy map.layout
+  layout.ward_of[block] = ward
+  WardMap.accept(layout) catch _ { return none }
+}
+
+spec fn reassigns(before: Layout, block: Block, ward: Ward, after: Layout) -> Bool {
+  every other: Block {
+    after.ward_of[other] == if other == block { ward } else { before.ward_of[other] }
+  }
+}
+
+spec fn is_better(outlook: Outlook, mapmaker: Party, map: WardMap, other: WardMap) -> Bool {
+  secured_lead(outlook, mapmaker, map) > secured_lead(outlook, mapmaker, other)
+}
+
+// Giving this block to this ward makes a lawful map, and a better one.
+spec fn gains(outlook: Outlook, mapmaker: Party, map: WardMap, block: Block, ward: Ward) -> Bool {
+  reassigned(map, block, ward) is some(changed) and is_better(outlook, mapmaker, changed, map)
+}
+
+spec fn can_gain(outlook: Outlook, mapmaker: Party, map: WardMap) -> Bool {
+  any block: Block {
+    any ward: Ward { gains(outlook, mapmaker, map, block, ward) }
+  }
+}
+
+// Apart from its letters, the map is better than the draft, or else it's a draft that no change of
+// one block would improve.
+pub spec fn improves_on(outlook: Outlook, mapmaker: Party, draft: WardMap, map: WardMap) -> Bool {
+  any found: WardMap {
+    map == relettered(found)
+      and (is_better(outlook, mapmaker, found, draft)
+        or (found == draft and not can_gain(outlook, mapmaker, draft)))
+  }
+}
+
 // Returns the best map that simulated annealing finds in this many steps from `start`. Early on it
 // often accepts a worse map, to get out of a dead end, and by the end it hardly ever does.
 pub fn improve(
@@ -72,9 +116,14 @@ pub fn improve(
   steps: Size,
   edit rng: Rng,
 ) -> WardMap {
+  claim improves_on(outlook, mapmaker, start, result)
+
   var current = start, current_lead = secured_lead(outlook, mapmaker, start)
   var best = start, best_lead = current_lead
   for step in 0..steps {
+    invariant identical(best_lead, secured_lead(outlook, mapmaker, best))
+    invariant best == start or is_better(outlook, mapmaker, best, start)
+
     candidate = nearby_map(current, edit rng) else continue
     lead = secured_lead(outlook, mapmaker, candidate)
     temperature = first_temperature * F64(steps - step) / F64(steps)
@@ -99,12 +148,27 @@ pub data Change { block: Block, ward: Ward, map: WardMap }
 
 // Returns none if no lawful change of one block is an improvement.
 pub fn best_single_change(outlook: Outlook, mapmaker: Party, map: WardMap) -> Change? {
+  claim if result is some(change) {
+    is_better(outlook, mapmaker, change.map, map)
+  } else {
+    not can_gain(outlook, mapmaker, map)
+  }
+
   var best: Change? = none, best_lead = secured_lead(outlook, mapmaker, map)
-  for block in grid.all_blocks {
-    for ward in wards.all_wards {
-      var layout = copy map.layout
-      layout.ward_of[block] = ward
-      changed = WardMap.accept(layout) catch _ { continue }
+  for block in 0..block_count {
+    for ward in 0..ward_count {
+      invariant if best is some(change) {
+        is_better(outlook, mapmaker, change.map, map)
+          and best_lead > secured_lead(outlook, mapmaker, map)
+      } else {
+        identical(best_lead, secured_lead(outlook, mapmaker, map)) and every b: Block {
+          every w: Ward {
+            if b < block or (b == block and w < ward) { not gains(outlook, mapmaker, map, b, w) }
+          }
+        }
+      }
+
+      changed = reassigned(map, block, ward) else continue
       lead = secured_lead(outlook, mapmaker, changed)
       if lead > best_lead {
         best = Change { block, ward, map: changed }

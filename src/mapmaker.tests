@@ -1,3 +1,4 @@
+import arrays
 import ./samples { outlook_of }
 
 test "the search never returns a worse map than it was given" (seed: Int, party: Party, steps: u8) {
@@ -6,6 +7,15 @@ test "the search never returns a worse map than it was given" (seed: Int, party:
   start = neutral_map(edit rng)
   improved = improve(outlook, party, start, steps, edit rng)
   expect secured_lead(outlook, party, improved) >= secured_lead(outlook, party, start)
+}
+
+test "however short the search, it does better if a hint would" (seed: Int, party: Party) {
+  var rng = random.new(seed)
+  outlook = outlook_of(seed)
+  start = neutral_map(edit rng)
+  if best_single_change(outlook, party, start) is none { return }
+  improved = improve(outlook, party, start, each(0, 5), edit rng)
+  expect secured_lead(outlook, party, improved) > secured_lead(outlook, party, start)
 }
 
 test "a map's secured lead is that of the pairing that's worst for its maker" (
@@ -27,6 +37,17 @@ test "a map's secured lead is that of the pairing that's worst for its maker" (
 test "wards are lettered in reading order" {
   map = WardMap.accept(samples.layout_of("LLLBBB CCCAAA EEEFFF GGGHHH IIIJJJ KKKDDD"))
   expect relettered(map).layout == samples.ladder()
+}
+
+test "a map is worth the same, however it's lettered" (seed: Int, party: Party) {
+  var rng = random.new(seed), letters = copy wards.all_wards
+  outlook = outlook_of(seed)
+  map = neutral_map(edit rng)
+  rng.shuffle(edit letters)
+  shuffled =
+    WardMap.accept(Layout { ward_of: arrays.map(map.layout.ward_of, ward => letters[ward]) })
+  expect secured_lead(outlook, party, shuffled) == secured_lead(outlook, party, map)
+  expect relettered(shuffled).layout == map.layout
 }
 
 test "a suggested change is one block, and is an improvement" (seed: Int, party: Party) {

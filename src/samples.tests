@@ -1,6 +1,7 @@
 // Layouts and cities that the tests of several modules share.
 import random
 import ./city { City, Party, Votes }
+import ./election
 import ./forecast { Outlook }
 import ./grid { Block, block_count }
 import ./pairs { Pairs }
@@ -53,4 +54,14 @@ pub fn every_night(posted: [Trend]) -> List<List<Move>> {
   }
 
   nights
+}
+
+// Holds an election on each pairing, and returns the mapmaker's lead in its worst one.
+pub fn lead_if_nobody_moves(city: City, mapmaker: Party, map: WardMap) -> Int {
+  leads = map.pairings.map(pairs => {
+    seats = election.count(map.districts(pairs) else panic("it's lawful"), city)
+    election.seats_won(seats, mapmaker) - election.seats_won(seats, mapmaker.rival())
+  })
+
+  leads.min() else panic("a map has a pairing")
 }
