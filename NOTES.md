@@ -17,8 +17,6 @@
 - Should the night be kept from a player who looks for it? Here the city's number is shown, and
   playing that seed in another window tells how many will move. Showing the number only at the end
   would stop that for a random city.
-- Should the easy level always improve its map? Here its search is so short that it keeps its first,
-  random map about half of the time.
 
 ## Rules that always hold
 1. Every block belongs to exactly one ward, and every ward is in one piece.
@@ -28,6 +26,8 @@
 5. Every voter is counted once, in the district where they wake up.
 6. Each seat goes to the party with more votes there, and a tie leaves it vacant.
 7. The computer plays by the same rules as I do, and knows no more about the night.
+8. The computer never hands in a map that's worse than its starting draft, nor one that's only as
+   good when changing one block would gain.
 
 ## Other rules
 - Blocks that meet only at a corner don't touch.
@@ -42,6 +42,9 @@
 - Hints are free and unlimited. They use only the city and the posted trends, as the computer does.
 - The best pairing is the one with the largest expected lead in seats, so it may prefer a vacant
   seat to a lost one.
+- At every level the computer starts from the clerk's draft. A better map is one with a larger
+  expected lead in seats against the best pairing, and the easy level judges that as if nobody would
+  move. Easy stays clearly weaker than normal.
 - Expected seats are shown to two places but compared exactly, so a better pairing or a hint may
   show the same numbers as what you have.
 - A chance of winning is rounded down, so 100% is certain. A small one is shown as <1%, and not 0%.

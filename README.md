@@ -26,8 +26,9 @@ so you can replay a duel from the other side. The terminal needs 80 columns and 
 | Any time | `show`, `rules`, `help`, `quit` | |
 
 The computer draws by simulated annealing. It shifts a border, works out each district's exact odds
-from the trends, and judges the map by the best pairing that you could answer it with. After you
-pair, it tells you which pairing it expected. The easy level ignores the trends.
+from the trends, and judges the map by the best pairing that you could answer it with. It starts
+from the clerk's draft, and if the search gains nothing, it tries every change of one block. After
+you pair, it tells you which pairing it expected. The easy level ignores the trends.
 
 In the results, *proportional* is the number of seats that a party's share of the votes would earn.
 A vote is *wasted* if its party didn't win that seat, or already had just over half of the votes.
@@ -61,6 +62,10 @@ A vote is *wasted* if its party didn't win that seat, or already had just over h
 - The computer overlooks no lawful pairing of your map: it picks one whose districts' forecasts add
   up to the most. At the easy level, those forecasts leave out the trends. That the forecasts are
   right is only tested.
+- At every level, the computer hands in a map that it scores above the clerk's draft, or else that
+  draft itself, if no lawful change of one block scores higher. The easy level's scores leave out
+  the trends. That a score is the expected lead in seats against the best pairing is only tested,
+  and so is that putting the wards' letters in order afterward doesn't change it.
 
 Apart from making the move, nothing is proved never to crash or hang. Indexes and sums are checked
 at run time, and the rules above hold for every step that finishes.
@@ -72,5 +77,5 @@ at run time, and the rules above hold for every step that finishes.
   the votes again with code of its own.
 - That hints, `test` and `options` give good advice, and the same advice however the night will go.
 - That each number in a trend's range is equally likely, and that each party has two trends.
-- That the search improves its maps, and that each level draws better ones than the last.
+- That each level draws better maps than the last.
 - Reading the options and the commands, changing a draft or a pairing, and `undo`.

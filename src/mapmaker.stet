@@ -108,7 +108,8 @@ pub spec fn improves_on(outlook: Outlook, mapmaker: Party, draft: WardMap, map: 
 }
 
 // Returns the best map that simulated annealing finds in this many steps from `start`. Early on it
-// often accepts a worse map, to get out of a dead end, and by the end it hardly ever does.
+// often accepts a worse map, to get out of a dead end, and by the end it hardly ever does. If it
+// finds nothing better than `start`, this falls back on the best change of one block.
 pub fn improve(
   outlook: Outlook,
   mapmaker: Party,
@@ -138,6 +139,11 @@ pub fn improve(
 
     current = candidate
     current_lead = lead
+  }
+
+  // A short search can wander past a gain that was one block from where it began.
+  if best == start and best_single_change(outlook, mapmaker, start) is some(change) {
+    best = change.map
   }
 
   relettered(best)
