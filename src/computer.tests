@@ -88,3 +88,13 @@ test "the easy level finds a gain that its search wanders past" {
   map = draw(:easy, Outlook { city, trends: [] }, :wrens, edit dice)
   expect lead_if_nobody_moves(city, :wrens, map) > 2 - 4
 }
+
+test "the computer draws and pairs the same for either party" (seed: Int, is_easy: Bool) {
+  level: Level = if is_easy { :easy } else { :normal }
+  outlook = outlook_of(seed)
+  mirror = samples.mirror_image(outlook)
+  var dice = random.new(seed), same_dice = random.new(seed)
+  map = draw(level, outlook, :otters, edit dice)
+  expect draw(level, mirror, :wrens, edit same_dice).layout == map.layout
+  expect pair(level, mirror, :otters, map).pairs == pair(level, outlook, :wrens, map).pairs
+}

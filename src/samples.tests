@@ -65,3 +65,14 @@ pub fn lead_if_nobody_moves(city: City, mapmaker: Party, map: WardMap) -> Int {
 
   leads.min() else panic("a map has a pairing")
 }
+
+// The parties have swapped places.
+pub fn mirror_image(outlook: Outlook) -> Outlook {
+  var mirror = copy outlook
+  for edit votes in mirror.city.blocks {
+    votes = Votes { otters: votes.wrens, wrens: votes.otters }
+  }
+
+  for edit trend in mirror.trends { trend.party = trend.party.rival() }
+  mirror
+}
