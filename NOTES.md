@@ -1,10 +1,6 @@
 # Notes
 
 ## Open questions
-- Should the two parties be equally good to lead? Here a block's odd household goes to the Wrens, so
-  they have more voters in about 3 cities of 4, and level seats then go to the Otters. When the hard
-  level plays itself, the Otters win about 56% of the duels. Tossing a coin for that household in
-  `City.generate` makes it 50%, but gives every seed a different city.
 - The spec doesn't say how small a ward is. Here the city is 6 by 6 blocks, and a map has 12 wards
   of 2 to 4 blocks, which make 6 districts. So districts differ in population: the largest
   typically has 1.8 times the voters of the smallest, and can have over 3 times. Should there be a
@@ -28,13 +24,16 @@
 7. The computer plays by the same rules as I do, and knows no more about the night.
 8. The computer never hands in a map that's worse than its starting draft, nor one that's only as
    good when changing one block would gain.
+9. Neither party is better to lead than the other. Any city, with its trends, is as likely as its
+   mirror image, in which the parties have swapped places.
 
 ## Other rules
 - Blocks that meet only at a corner don't touch.
 - A household is one voter, who always votes, and never changes party.
 - A new city's blocks have 13 to 17 households each, and neither party leads it by more than 6.
-- Four trends are posted before each map is drawn, two for each party. Each number of households in
-  a trend's range is equally likely. The second election starts from where people moved to.
+- Four trends are posted before each map is drawn, two for each party. The Otters' are listed first,
+  though either party's may have been chosen first. Each number of households in a trend's range is
+  equally likely. The second election starts from where people moved to.
 - A draft may break the rules until it's handed in. A line with a mistake in it changes nothing.
 - A seed fixes the city, the trends and the nights, whatever the other options and moves are.
 - Between the elections, `done` goes on to the second, as Enter does.

@@ -77,5 +77,7 @@ at run time, and the rules above hold for every step that finishes.
   the votes again with code of its own.
 - That hints, `test` and `options` give good advice, and the same advice however the night will go.
 - That each number in a trend's range is equally likely, and that each party has two trends.
+- That neither party is better to lead. Thousands of cities and their trends are compared with their
+  mirror images, in which the parties have swapped places, and the computer plays both alike.
 - That each level draws better maps than the last.
 - Reading the options and the commands, changing a draft or a pairing, and `undo`.

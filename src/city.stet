@@ -54,7 +54,8 @@ pub spec fn City.is_countable(self) -> Bool {
 // 12 was worth too much: more than a seat over the duel.
 const widest_lead = 6
 
-// Makes a closely divided city, in which each party has neighborhoods of its own.
+// Makes a closely divided city, in which each party has neighborhoods of its own. Each city is as
+// likely as its mirror image, in which the parties have swapped places.
 pub fn City.generate(edit rng: Rng) -> City {
   claim every votes in result.blocks { 13 <= votes.otters + votes.wrens <= 17 }
   claim (result.blocks.sum(votes => votes.otters) - result.blocks.sum(votes => votes.wrens)).abs()
@@ -70,7 +71,8 @@ pub fn City.generate(edit rng: Rng) -> City {
 
     households = rng.between(13, 17)
     lean = pull(centers[..2], block) - pull(centers[2..], block) + rng.between(-2, 2)
-    otters = (households / 2 + lean).clamp(2, households - 2)
+    half = (households + rng.below(2)) / 2  // A coin decides who gets an odd household.
+    otters = (half + lean).clamp(2, households - 2)
     city.blocks[block] = Votes { otters, wrens: households - otters }
   }
 

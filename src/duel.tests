@@ -80,7 +80,7 @@ test "the printed results agree with a recount" (seed: Size, player: Party, firs
 
 test "the recount covers ties, seats that change overnight, and each way for a duel to end" {
   var printed = ""
-  for seed in List.filled_by(40, seed => seed) + [704] {  // Draws are rare, but city 704 has one.
+  for seed in List.filled_by(40, seed => seed) + [382] {  // Draws are rare, but city 382 has one.
     printed += play_audited(Setup { seed, player: :otters, level: :easy, first_role: :pair })
   }
 
@@ -231,7 +231,7 @@ test "hints lead from any pairing to a best one" (seed: Size, choice: u8) {
 }
 
 test "hints improve a map, and a test of it foretells the computer's pairing" {
-  var duel = new_duel(each(1..4), :draw, :normal)
+  var duel = new_duel(each(1, 3, 4), :draw, :normal)  // One block improves these cities' drafts.
   first_test = duel.respond("test")
   follow_hints(edit duel)
   last_test = duel.respond("test")
@@ -327,7 +327,7 @@ test "the easy level's map is never worse than the clerk's, and is better if one
 test "the warning of a dead end fits in 80 columns" {
   var duel = new_duel(0, :pair)
   _ = duel.respond("ED")
-  warning = duel.respond("AC")
+  warning = duel.respond("HK")
   expect warning.contains("can't all be paired now")
   expect warning.lines().all(line => line.char_count() <= 80)
 }

@@ -44,29 +44,27 @@ test "the end of the input leaves the duel" with scenarios {
 
 test "a whole duel ends with the second election's results, and then those of both" with scenarios {
   with_game(() => {
-    played = run_command("--seed 2 --first draw", input: "done\n\nAB CG DF EJ HI KL\ndone\n")
+    played = run_command("--seed 2 --first draw", input: "done\n\nAG BC DE FK HI JL\ndone\n")
     expect played.exit_code == 0 and played.stderr == ""
     expect played.stdout.ends_with("""
       District  Otters  Wrens  Seat
-      AB            41     43  Wrens
-      CG            73     57  Otters
-      DF            40     40  vacant (the Wrens led last night)
-      EJ            41     45  Wrens (the Otters led last night)
-      HI            35     43  Wrens
-      KL            36     44  Wrens
+      AG            66     57  Otters
+      BC            44     46  Wrens
+      DE            34     46  Wrens
+      FK            60     49  Otters
+      HI            43     41  Otters (the Wrens led last night)
+      JL            25     27  Wrens
 
                      Votes       Seats  Proportional  Wasted votes
-      Otters    266  49.4%    1  16.7%     3.0 seats           200
-      Wrens     272  50.6%    4  66.7%     3.0 seats           104
-      Vacant                  1  16.7%
+      Otters    272  50.6%    3  50.0%     3.0 seats           112
+      Wrens     266  49.4%    3  50.0%     3.0 seats           152
 
       BOTH ELECTIONS
                      Votes       Seats  Proportional  Wasted votes
-      Otters    532  49.4%    3  25.0%     5.9 seats           376
-      Wrens     544  50.6%    8  66.7%     6.1 seats           193
-      Vacant                  1   8.3%
+      Otters    544  50.6%    5  41.7%     6.1 seats           289
+      Wrens     532  49.4%    7  58.3%     5.9 seats           239
 
-      The Wrens win the duel, 8 seats to 3.
+      The Wrens win the duel, 7 seats to 5.
 
 
       """)

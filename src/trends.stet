@@ -33,10 +33,12 @@ pub spec fn can_follow(city: City, trends: [Trend]) -> Bool {
   }
 }
 
-// Posts a night's trends. No two of them name the same block.
+// Posts a night's trends, listed by party. No two of them name the same block.
 pub fn post(city: City, edit rng: Rng) -> List<Trend> {
   claim can_follow(city, result)
 
+  // Whoever goes first has more blocks to choose from, so a coin decides that.
+  first: Party = if rng.chance(0.5) { :otters } else { :wrens }
   var trends = List<Trend>(), unused = copy all_blocks
   for turn, lure in rng.sample(Lure.all, 2 * trends_per_party) {
     // Each trend takes from a block that no earlier one has drawn on.
@@ -45,7 +47,7 @@ pub fn post(city: City, edit rng: Rng) -> List<Trend> {
       every party: Party { trends.sum(trend => most_leaving(trend, party, block)) == 0 }
     }
 
-    party: Party = if turn < trends_per_party { :otters } else { :wrens }
+    party = if turn < trends_per_party { first } else { first.rival() }
 
     // People leave the blocks where their party is crowded, and go far enough to change district.
     crowded = unused.sorted_by(block => -city.blocks[block].of(party))
@@ -58,7 +60,7 @@ pub fn post(city: City, edit rng: Rng) -> List<Trend> {
     trends.push(Trend { party, from, to, fewest: max(most - rng.between(4, 6), 0), most, lure })
   }
 
-  trends
+  trends.sorted_by(trend => Int(trend.party))
 }
 
 // How many households followed a trend.
