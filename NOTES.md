@@ -1,18 +1,7 @@
 # Notes
 
 ## Open questions
-- The spec doesn't say how small a ward is. Here the city is 6 by 6 blocks, and a map has 12 wards
-  of 2 to 4 blocks, which make 6 districts. So districts differ in population: the largest
-  typically has 1.8 times the voters of the smallest, and can have over 3 times. Should there be a
-  limit? It would refuse some maps and pairings that are lawful now.
-- The spec doesn't say when the duel ends, or who wins it. Here it's two elections, so that each
-  side draws once, and the side with more seats over both wins. If the seats are level, the side
-  that needed fewer votes wins, and if those are level too, it's a draw. Between equal
-  players the seats are level in 3 or 4 duels of 10, and those go to the party that began with fewer
-  voters.
-- Should the night be kept from a player who looks for it? Here the city's number is shown, and
-  playing that seed in another window tells how many will move. Showing the number only at the end
-  would stop that for a random city.
+None.
 
 ## Rules that always hold
 1. Every block belongs to exactly one ward, and every ward is in one piece.
@@ -26,8 +15,15 @@
    good when changing one block would gain.
 9. Neither party is better to lead than the other. Any city, with its trends, is as likely as its
    mirror image, in which the parties have swapped places.
+10. When the seats end level, the duel ends as the opening said that it would.
 
 ## Other rules
+- A duel is two elections, and more seats over both win it. Level seats go to the party with fewer
+  votes, and if those are level too, it's drawn. The opening says which it would be, directly under
+  its "You lead the ..." line.
+- A map has 12 wards of 2 to 4 blocks. There's no limit on a district's population.
+- The city's number is shown from the start, so that a class can share a city, even though replaying
+  it gives away its nights.
 - Blocks that meet only at a corner don't touch.
 - A household is one voter, who always votes, and never changes party.
 - A new city's blocks have 13 to 17 households each, and neither party leads it by more than 6.

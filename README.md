@@ -2,9 +2,9 @@
 
 A boundary duel against the computer, for students of voting systems. You lead the Otters or the
 Wrens in a city of 6 by 6 blocks. One side draws 12 wards of 2 to 4 blocks, and the other pairs
-neighboring wards to make 6 districts. Overnight some households move, along trends that both sides
-were shown. The votes are counted and set beside the seats, and then the roles reverse. More seats
-over the two elections win.
+neighboring wards to make 6 districts, which can differ widely in voters. Overnight some households
+move, along trends that both sides were shown. The votes are counted and set beside the seats, and
+then the roles reverse. More seats over the two elections win.
 
 ## Playing
 
@@ -13,7 +13,9 @@ over the two elections win.
     tmp/main --seed 2 --first draw --party wrens --level hard
 
 The levels are `easy`, `normal` and `hard`. The same seed gives the same city and the same nights,
-so you can replay a duel from the other side. The terminal needs 80 columns and UTF-8.
+so a class can share a city, and you can replay a duel from the other side. The opening shows the
+seed as the city's number, and replaying a seed gives away its nights. The terminal needs 80 columns
+and UTF-8.
 
 | When | Type | To |
 |-|-|-|
