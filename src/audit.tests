@@ -20,8 +20,15 @@ pub fn Auditor.new(city: City, player: Party) -> Auditor {
 pub fn Auditor.check_opening(self, opening: Str) {
   own = @blocks.sum(votes => votes[@player])
   theirs = @blocks.sum(votes => votes[1 - @player])
+  smaller = parties[if own < theirs { @player } else { 1 - @player }]
+  tie_break = if own == theirs {
+    "If the seats end level, the duel is drawn."
+  } else {
+    "If the seats end level, the {smaller} win, as they have fewer voters."
+  }
+
   expect opening.contains("You lead the {parties[@player]}, with {own} households.")
-  expect opening.contains("The computer's {parties[1 - @player]} have {theirs}.")
+  expect opening.contains("The computer's {parties[1 - @player]} have {theirs}.\n{tie_break}\n\n")
 }
 
 // `board` is the last that the player saw before `done`, and `results` is the answer to that.

@@ -67,7 +67,8 @@ pub fn Duel.opening(self) -> Text {
   votes = @outlook.city.votes()
   "WARDS THAT DRIFT OVERNIGHT (city {@setup.seed}, {@setup.level.name})\n\n{guide.rules}\n"
     + "You lead the {@setup.player.title}, with {votes.of(@setup.player)} households. "
-    + "The computer's {@rival().title} have {votes.of(@rival())}.\n\n{@briefing()}"
+    + "The computer's {@rival().title} have {votes.of(@rival())}.\n"
+    + "{report.tie_break(@outlook.city)}\n{@briefing()}"
 }
 
 fn Duel.begin_election(edit self, role: Role) {

@@ -1,4 +1,5 @@
 import ./audit { Auditor }
+import ./city { Votes }
 import ./grid { Block }
 import ./samples { lead_if_nobody_moves }
 import ./wards { Layout, Ward, ward_name }
@@ -90,6 +91,33 @@ test "the recount covers ties, seats that change overnight, and each way for a d
   ] {
     expect printed.contains(words)
   }
+}
+
+test "the opening says who wins on level seats, whichever party the player leads" {
+  (seed, otters, wrens, outcome) = each(
+    (4826, 266, 272, "the Otters win, as they have fewer voters"),
+    (2, 272, 266, "the Wrens win, as they have fewer voters"),
+    (1970, 270, 270, "the duel is drawn"),
+  )
+  duel = Duel(Setup { seed, player: each(Party.all), level: :easy, first_role: each(Role.all) })
+  expect duel.outlook.city.votes() == Votes { otters, wrens }
+
+  opening = duel.opening()
+  lines = opening.lines()
+  at = lines.find_where(line => line.starts_with("You lead the")) else panic("it's in the opening")
+  expect lines[at + 1] == "If the seats end level, {outcome}."
+}
+
+test "level seats end the duel as the opening said" {
+  (seed, vacant, last_line) = each(
+    (4826, 2, "You win the duel, 5 seats to 5, by needing fewer votes."),
+    (1970, 0, "The duel is drawn, in both seats and votes."),
+  )
+  var duel = new_duel(seed, :pair)
+  _ = play_turn(edit duel)
+  _ = duel.respond("")
+  expect duel.respond("done").lines().last() == last_line
+  expect duel.seats.count(seat => seat.winner is none) == vacant
 }
 
 test "no election is held on an unlawful map or an unfinished pairing" {

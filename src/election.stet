@@ -130,6 +130,10 @@ pub fn champion(seats: [Seat]) -> Party? {
   Party.all.first_where(party => standing(seats, party) > standing(seats, party.rival()))
 }
 
+// Returns who wins the duel if the seats end level, or none for a draw. Everyone votes and nobody
+// changes party, so it's known from the start.
+pub fn champion_if_level(city: City) -> Party? { winner_of(city.votes())?.rival() }
+
 fn standing(seats: [Seat], party: Party) -> (Int, Int) {
   (seats_won(seats, party), -votes_won(seats, party))
 }

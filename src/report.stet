@@ -1,5 +1,5 @@
 // The tables that describe the trends, the prospects and the results.
-import ./city { Party }
+import ./city { City, Party }
 import ./election { Seat }
 import ./forecast { Forecast, Outlook }
 import ./grid { block_name }
@@ -128,6 +128,12 @@ pub fn seats_and_votes(seats: [Seat]) -> Text {
   }
 
   text
+}
+
+pub fn tie_break(city: City) -> Text {
+  winner =
+    election.champion_if_level(city) else return "If the seats end level, the duel is drawn.\n"
+  "If the seats end level, the {winner.title} win, as they have fewer voters.\n"
 }
 
 pub fn verdict(seats: [Seat], player: Party) -> Text {
