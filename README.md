@@ -48,7 +48,9 @@ A vote is *wasted* if its party didn't win that seat, or already had just over h
 - The seed alone sets the city, the trends and the nights, however you play.
 - Each district's votes are those of its residents, so every voter is counted once. Its seat goes to
   the party with more votes there, and a tie leaves it vacant.
-- More seats over both elections win the duel. If the seats are level, fewer votes win it.
+- More seats over both elections win the duel. If the seats are level, fewer votes win it. That's
+  the party that began with fewer voters, and if neither did, the duel is drawn. That the opening's
+  words name that party is only tested.
 - The duel keeps its order, whatever is typed. Each election is held after the move, on the map and
   pairs that were handed in. The second starts from where people moved to, with the roles reversed.
   Only that election or `quit` ends the duel. `done` never refuses a lawful map or pairing, and a

@@ -40,6 +40,14 @@ pub fn City.votes(self) -> Votes {
   Votes { otters: @blocks.sum(votes => votes.otters), wrens: @blocks.sum(votes => votes.wrens) }
 }
 
+pub spec fn City.otters_lead(self) -> Int {
+  @blocks.sum(votes => votes.otters) - @blocks.sum(votes => votes.wrens)
+}
+
+pub spec fn City.has_fewer_voters(self, party: Party) -> Bool {
+  if party == :otters { @otters_lead() < 0 } else { @otters_lead() > 0 }
+}
+
 pub spec fn City.has_same_voters(self, other: City) -> Bool {
   @blocks.sum(votes => votes.otters) == other.blocks.sum(votes => votes.otters)
     and @blocks.sum(votes => votes.wrens) == other.blocks.sum(votes => votes.wrens)

@@ -41,6 +41,9 @@ pub type Duel {
   // The posted trends can always be followed.
   claim trends.can_follow(@outlook.city, @outlook.trends) and @outlook.city.is_countable()
 
+  // Whoever has more voters has had more votes.
+  claim has_same_leader(@seats, @outlook.city)
+
 pub fn Duel.new(setup: Setup) -> Duel {
   claim begins_duel(result, setup)
 
@@ -120,6 +123,9 @@ pub fn Duel.respond(edit self, line: Str) -> Text {
   // reverse. The computer's moves don't depend on the dice that decide the night.
   claim is_lawful_step(old self, self, result)
   claim if command_on(line) is some(order) { obeys(old self, order, self) }
+
+  // No line changes who has fewer voters, so what the opening said of level seats stays true.
+  claim @outlook.city.has_same_voters(old @outlook.city)
 
   // A line that can't be read, or is refused, changes nothing.
   claim if command_on(line) is none { identical(self, old self) }

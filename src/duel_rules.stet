@@ -46,6 +46,28 @@ spec fn reports_election(before: Duel, districts: Districts, after: Duel, answer
     }
 }
 
+// The votes so far put the same party ahead as the city's households do, or are level if those are.
+spec fn has_same_leader(seats: [Seat], city: City) -> Bool {
+  lead = seats.sum(seat => seat.votes.otters) - seats.sum(seat => seat.votes.wrens)
+  seats.is_empty() or lead.sign() == city.otters_lead().sign()
+}
+
+// On level seats, the verdict's winner (`champion`) is the opening's (`champion_if_level`).
+pub proof fn level_seats_end_as_foretold(duel: Duel) {
+  require not duel.seats.is_empty()
+  require duel.seats.count(seat => seat.winner == :otters)
+    == duel.seats.count(seat => seat.winner == :wrens)
+
+  claim every party: Party {
+    election.wins_duel(duel.seats, party) == duel.outlook.city.has_fewer_voters(party)
+  }
+
+  prove duel.seats.sum(seat => seat.votes.of(:otters)) == duel.seats.sum(seat => seat.votes.otters)
+  prove duel.seats.sum(seat => seat.votes.of(:wrens)) == duel.seats.sum(seat => seat.votes.wrens)
+  prove election.wins_duel(duel.seats, :otters) == duel.outlook.city.has_fewer_voters(:otters)
+  prove election.wins_duel(duel.seats, :wrens) == duel.outlook.city.has_fewer_voters(:wrens)
+}
+
 spec fn can_hand_in(duel: Duel) -> Bool {
   match duel.phase {
     :drawing(turn) => ward_map.is_lawful_map(turn.draft)

@@ -132,7 +132,11 @@ pub fn champion(seats: [Seat]) -> Party? {
 
 // Returns who wins the duel if the seats end level, or none for a draw. Everyone votes and nobody
 // changes party, so it's known from the start.
-pub fn champion_if_level(city: City) -> Party? { winner_of(city.votes())?.rival() }
+pub fn champion_if_level(city: City) -> Party? {
+  claim every party: Party { (result == party) == city.has_fewer_voters(party) }
+
+  winner_of(city.votes())?.rival()
+}
 
 fn standing(seats: [Seat], party: Party) -> (Int, Int) {
   (seats_won(seats, party), -votes_won(seats, party))
