@@ -62,6 +62,7 @@ pub proof fn level_seats_end_as_foretold(duel: Duel) {
     election.wins_duel(duel.seats, party) == duel.outlook.city.has_fewer_voters(party)
   }
 
+  // `wins_duel` and `has_same_leader` add up the same votes.
   prove duel.seats.sum(seat => seat.votes.of(:otters)) == duel.seats.sum(seat => seat.votes.otters)
   prove duel.seats.sum(seat => seat.votes.of(:wrens)) == duel.seats.sum(seat => seat.votes.wrens)
   prove election.wins_duel(duel.seats, :otters) == duel.outlook.city.has_fewer_voters(:otters)

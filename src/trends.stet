@@ -136,6 +136,8 @@ pub fn after_moves(city: City, moves: [Move]) -> City {
 
     prove moves[..at + 1].sum(each => departures(each, move.trend.party, move.trend.from))
       <= moves.sum(each => departures(each, move.trend.party, move.trend.from))
+
+    // So this move's households are still there.
     prove move.households <= morning.blocks[move.trend.from].of(move.trend.party)
     morning.blocks[move.trend.from].add(move.trend.party, -move.households)
     prove morning.blocks[move.trend.to].otters <= morning.blocks.sum(votes => votes.otters)
