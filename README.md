@@ -4,8 +4,8 @@ A boundary duel against the computer, for students of voting systems. You lead t
 Wrens in a city of 6 by 6 blocks. One side draws 12 wards of 2 to 4 blocks, and the other pairs
 neighboring wards to make 6 districts, which can differ widely in voters. Overnight some households
 move, along trends that both sides were shown. The votes are counted and set beside the seats, and
-then the roles reverse. More seats over the two elections win. Level seats go to the party with fewer
-voters, and the opening says which that is.
+then the roles reverse. More seats over the two elections win. Level seats go to the party with
+fewer voters, and the opening says which that is, or that the duel would be drawn.
 
 ## Playing
 

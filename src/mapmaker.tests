@@ -1,4 +1,3 @@
-import arrays
 import ./samples { outlook_of }
 
 test "the search never returns a worse map than it was given" (seed: Int, party: Party, steps: u8) {
@@ -44,8 +43,9 @@ test "a map is worth the same, however it's lettered" (seed: Int, party: Party) 
   outlook = outlook_of(seed)
   map = neutral_map(edit rng)
   rng.shuffle(edit letters)
-  shuffled =
-    WardMap.accept(Layout { ward_of: arrays.map(map.layout.ward_of, ward => letters[ward]) })
+  var layout = copy map.layout
+  for edit ward in layout.ward_of { ward = letters[ward] }
+  shuffled = WardMap.accept(layout)
   expect secured_lead(outlook, party, shuffled) == secured_lead(outlook, party, map)
   expect relettered(shuffled).layout == map.layout
 }
