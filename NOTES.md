@@ -12,16 +12,36 @@ None.
 6. Each seat goes to the party with more votes there, and a tie leaves it vacant.
 7. The computer plays by the same rules as I do, and knows no more about the night.
 8. The computer never hands in a map that's worse than its starting draft, nor one that's only as
-   good when changing one block would gain.
+   good when changing one block would gain, or under a limit, swapping two.
 9. Neither party is better to lead than the other. Any city, with its trends, is as likely as its
    mirror image, in which the parties have swapped places.
 10. When the seats end level, the duel ends as the opening said that it would.
+11. Under a limit, no election is held on a map with a ward that was out of range when it was handed
+    in, whoever drew it.
+12. There's always a lawful map to hand in, and the limit is widened no further than that needs.
 
 ## Other rules
 - A duel is two elections, and more seats over both win it. Level seats go to the party with fewer
   votes, and if those are level too, it's drawn. The opening says which it would be, directly under
   its "You lead the ..." line.
-- A map has 12 wards of 2 to 4 blocks. There's no limit on a district's population.
+- A map has 12 wards of 2 to 4 blocks. With `--limit N`, each ward's households must also be within
+  N% of a twelfth of the city's, compared exactly and with the ends included, as people live before
+  that election's night. The limit is on wards, so any neighbors may be paired.
+- If no lawful map exists at N, that election uses the smallest whole percent at which one does. A
+  map that can't be paired doesn't count. The second election starts from N again.
+- The briefing and `show` give the range in either role, and say so whenever it was widened.
+- A draft's faults name each ward at most once, in letter order: for its size, or else for being in
+  pieces, or else for its households. If the shapes are lawful but can't be paired, that comes last.
+- Drifting out of range voids nothing. Each election's results name the wards that are outside that
+  election's range by morning.
+- The clerk's draft keeps the limit. It goes by the number of households, never by party or trends.
+- Under a limit, a hint is the best change of one block or swap of two. Of equally good ones, a
+  single block comes before a swap, and then the first in reading order. With no limit, neither the
+  hints nor the computer try swaps.
+- `swap` takes any two blocks, touching or not. If they're in one ward, or are the same block, it
+  changes nothing and leaves nothing to undo.
+- Between the elections, `census` shows the morning's households on the map that has just voted.
+- No answer takes over two seconds.
 - The city's number is shown from the start, so that a class can share a city, even though replaying
   it gives away its nights.
 - Blocks that meet only at a corner don't touch.
@@ -39,7 +59,7 @@ None.
   seat to a lost one.
 - At every level the computer starts from the clerk's draft. A better map is one with a larger
   expected lead in seats against the best pairing, and the easy level judges that as if nobody would
-  move. Easy stays clearly weaker than normal.
+  move. Easy stays clearly weaker than normal, and normal than hard, with or without a limit.
 - Expected seats are shown to two places but compared exactly, so a better pairing or a hint may
   show the same numbers as what you have.
 - A chance of winning is rounded down, so 100% is certain. A small one is shown as <1%, and not 0%.
