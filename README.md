@@ -21,6 +21,7 @@ and UTF-8.
 | When | Type | To |
 |-|-|-|
 | Drawing | `C b2 b3` | give blocks b2 and b3 to ward C |
+| | `swap c2 a3` | give each of two blocks to the other's ward |
 | | `map AAABBB CCCDDD EEEFFF GGGHHH IIIJJJ KKKLLL` | replace the whole map, row by row |
 | | `test` | see the other side's best pairing of your map |
 | Pairing | `AB CD` | pair ward A with B, and C with D |

@@ -10,6 +10,7 @@ pub type Command =
   | blank
   | keyword(Keyword)
   | assign(ward: Ward, blocks: List<Block>)
+  | swap(Block, Block)
   | replace(Layout)
   | pair(List<(Ward, Ward)>)
 
@@ -32,6 +33,11 @@ pub fn parse(line: Str) -> Command {
     return :replace(layout)
   }
 
+  if name == "swap" {
+    [_, one, other] = words else fail Refusal { message: "A swap is two blocks, as in swap c2 a3." }
+    return :swap(parse_block(one), parse_block(other))
+  }
+
   if first.size == 1 and parse_ward(first[0]) is some(ward) {
     return parse_assign(ward, words[1..])
   }
@@ -52,11 +58,12 @@ fn parse_assign(ward: Ward, words: [Str]) -> Command {
   }
 
   var blocks = List<Block>()
-  for word in words {
-    blocks.push(grid.parse_block(word) else fail misread(word, "a block from a1 to f6."))
-  }
-
+  for word in words { blocks.push(parse_block(word)) }
   :assign(ward, blocks)
+}
+
+fn parse_block(word: Str) -> Block {
+  grid.parse_block(word) else fail misread(word, "a block from a1 to f6.")
 }
 
 fn parse_pair(word: Str) -> (Ward, Ward)? {

@@ -153,6 +153,7 @@ fn Duel.obey(edit self, order: Command) -> Text {
   match edit @phase {
     :drawing(turn) => match order {
       :assign(ward, blocks) => turn.assign(ward, blocks)
+      :swap(one, other) => turn.redraw(turn.draft.swapping(one, other))
       :replace(layout) => turn.redraw(layout)
       :keyword(:undo) => turn.undo()
       :keyword(:test) => return coach.preview(@outlook, @setup.player, turn.finish())

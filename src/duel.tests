@@ -143,6 +143,24 @@ test "undo takes back a change in either role, and a refused line leaves nothing
   expect duel.respond("undo") == board
 }
 
+test "a swap is one change, and within a ward it's none" {
+  var duel = new_duel(2, :draw)
+  strips = duel.respond("map AAABBB CCCDDD EEEFFF GGGHHH IIIJJJ KKKLLL")
+  expect duel.respond("swap c2 a3").contains("This map is lawful, and can be paired in 12 ways.")
+  expect duel.phase is :drawing(turn)
+    and turn.draft == samples.layout_of("AAABBB CCEDDD CEEFFF GGGHHH IIIJJJ KKKLLL")
+
+  swapped = duel.respond("show")
+  expect duel.respond(each("swap a1 c1", "swap a1 a1")) == swapped
+  expect duel.respond("undo") == strips
+}
+
+test "help lists swap, which is only for drawing" {
+  var drawing = new_duel(2, :draw), pairing = new_duel(2, :pair)
+  expect drawing.respond("help").contains("swap c2 a3")
+  expect pairing.respond("swap c2 a3").starts_with("You're pairing wards now")
+}
+
 // A change to a draft or a pairing, or a request that mustn't disturb it.
 type Edit = change(u8, u8) | undo | look(u8)
 
@@ -216,7 +234,13 @@ test "a seed gives the same nights, however the duel is played" (seed: Size, pla
   }
 }
 
-type Step = say(command.Keyword) | assign(Ward, Block) | pair(Ward, Ward) | other(Text) | play_turn
+type Step =
+  | say(command.Keyword)
+  | assign(Ward, Block)
+  | swap(Block, Block)
+  | pair(Ward, Ward)
+  | other(Text)
+  | play_turn
 
 test "whatever is typed, there's an answer, and every voter votes once in each election" (
   seed: Size,
@@ -230,6 +254,7 @@ test "whatever is typed, there's an answer, and every voter votes once in each e
     answer = match step {
       :say(keyword) => duel.respond(keyword.name)
       :assign(ward, block) => duel.respond("{ward_name(ward)} {grid.block_name(block)}")
+      :swap(one, other) => duel.respond("swap {grid.block_name(one)} {grid.block_name(other)}")
       :pair(one, other) => duel.respond(report.pair_name(one, other))
       :other(line) => duel.respond(line)
       :play_turn => play_turn(edit duel)

@@ -15,6 +15,7 @@ pub const rules = """
 
 pub const drawing_commands = """
     C b2 b3      give blocks b2 and b3 to ward C
+    swap c2 a3   give each of two blocks to the other's ward
     map AAB...   type a whole map, as 36 letters, row by row
     test         see the other side's best pairing of this map
     hint         suggest a change

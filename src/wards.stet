@@ -41,6 +41,18 @@ pub fn Layout.blocks_of(self, ward: Ward) -> List<Block> {
   blocks
 }
 
+// Gives each of two blocks to the other's ward.
+pub fn Layout.swapping(self, one: Block, other: Block) -> Layout {
+  claim result.ward_of[one] == @ward_of[other] and result.ward_of[other] == @ward_of[one]
+  claim every block: Block {
+    if block != one and block != other { result.ward_of[block] == @ward_of[block] }
+  }
+
+  var ward_of = @ward_of
+  ward_of.swap(one, other)
+  Layout { ward_of }
+}
+
 // Says of each block whether it's in some part of the city.
 pub type Region = [Bool; block_count]
 
