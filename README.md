@@ -27,7 +27,8 @@ and UTF-8.
 | Pairing | `AB CD` | pair ward A with B, and C with D |
 | | `options` | list the districts that you could still make, with their odds |
 | Either | `hint`, `undo`, `done` | get a suggestion, take back a change, or end your turn |
-| Any time | `show`, `rules`, `help`, `quit` | |
+| Any time | `census` | count the households of each block, ward and district |
+| | `show`, `rules`, `help`, `quit` | |
 
 The computer draws by simulated annealing. It shifts a border, works out each district's exact odds
 from the trends, and judges the map by the best pairing that you could answer it with. It starts

@@ -6,6 +6,7 @@ import ./city { City, Party }
 type Tally = [Int; 2]
 
 const parties: List<Text> = ["Otters", "Wrens"]
+const ward_letters: List<Text> = ["A", "B", "C", "D", "E", "F", "G", "H", "I", "J", "K", "L"]
 
 pub type Auditor { player: Int, blocks: List<Tally>, districts: List<Tally> }
 
@@ -58,6 +59,40 @@ pub fn Auditor.check_election(edit self, board: Str, results: Str) {
   }
 }
 
+// `board` shows the same map, either before the night or with the morning's results.
+pub fn Auditor.check_census(self, census: Str, board: Str) {
+  wards = @read_picture(board)
+  cells =
+    picture_rows(census).flat_map(line => line[3..51].chunks(8).map(cell => text_of(cell[..7])))
+  expect cells.size == 36
+  for block, cell in cells {
+    expect cell.words().list() == [wards[block..block + 1], "{@blocks[block].sum()}"]
+  }
+
+  totals = ward_letters.map(ward => "{ward} {tally(@blocks, wards, ward).sum()}")
+  expect panel_rows(census).map(words => words.join(" ")) == totals
+
+  districts = if board.contains("District  Otters") {
+    rows_under("District  Otters", board).map(row => "{row[..2]}")
+  } else {
+    panel_rows(board).map(words => words[0]).filter(name => name.size == 2)
+  }
+
+  if districts.is_empty() { return }
+  expect rows_under("District  Households", census)
+    == districts.map(name => "{name} {tally(@blocks, wards, name).sum()}")
+}
+
+fn text_of(chars: [Char]) -> Text { chars.map(char => "{char}").join("") }
+
+// Returns the words of each line in the panel beside the board, under its heading.
+fn panel_rows(board: Str) -> List<List<Text>> {
+  board.lines()
+    .filter(line => line.contains("│") or line.contains("─"))
+    .map(line => text_of(line.char_list()[51..]).words().map(word => "{word}"))
+    .filter(words => not words.is_empty())
+}
+
 // Returns the lines from a heading to the next blank one, with single spaces between their words.
 fn rows_under(heading: Str, text: Str) -> List<Text> {
   below = text.cut_text(heading).1 else panic("{heading} isn't printed")
@@ -101,11 +136,8 @@ fn check_walls(results: Str, wards: Str, districts: [Str]) {
 // The panel beside the board gave each ward's or district's lead, and a range for the morning.
 fn Auditor.check_panel(self, board: Str, wards: Str, evening: [Tally]) {
   var named = ""
-  for line in board.lines() {
-    if not line.contains("│") and not line.contains("─") { continue }
-    panel = line.char_list()[51..].map(char => "{char}").join("")
-    words = panel.words().list()
-    name = words.first() else continue
+  for words in panel_rows(board) {
+    name = words[0]
     named.add(name)
 
     // Only the drawing panel has a column for the ward's size.

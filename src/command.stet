@@ -4,7 +4,7 @@ import ./grid { Block }
 import ./wards { Layout, Ward, parse_ward }
 
 // The commands that are a single word.
-pub type Keyword = show | undo | test | options | hint | done | help | rules | quit
+pub type Keyword = show | census | undo | test | options | hint | done | help | rules | quit
 
 pub type Command =
   | blank

@@ -2,6 +2,7 @@
 part duel_rules
 
 import random { Rng }
+import ./census { Census }
 import ./city { City, Party }
 import ./coach
 import ./command { Command, Refusal }
@@ -12,6 +13,7 @@ import ./forecast { Outlook }
 import ./guide
 import ./mapmaker
 import ./pairing_turn { PairingTurn }
+import ./pairs { Pairs }
 import ./picture
 import ./report
 import ./trends { Move, Trend }
@@ -24,7 +26,7 @@ pub data Setup { seed: Size, player: Party, level: Level, first_role: Role }
 type Phase =
   | drawing(DrawingTurn)
   | pairing(PairingTurn)
-  | interval(results: Text)  // between the two elections
+  | interval(districts: Districts, results: Text)  // between the two elections
   | over
 
 pub type Duel {
@@ -101,18 +103,29 @@ fn Duel.show(self) -> Text {
   board = match @phase {
     :drawing(turn) => turn.show(@outlook, @setup.player)
     :pairing(turn) => turn.show(@outlook, @setup.player)
-    :interval(results) => return results
+    :interval(_, results) => return results
     :over => return ""
   }
 
   "{report.posted_trends(@outlook.trends)}\n{board}"
 }
 
+fn Duel.census(self) -> Text {
+  (layout, pairs) = match @phase {
+    :drawing(turn) => (turn.draft, Pairs())
+    :pairing(turn) => (turn.map.layout, turn.pairs)
+    :interval(districts, _) => (districts.map.layout, districts.pairs)
+    :over => return ""
+  }
+
+  report.census_board(Census(@outlook.city), layout, pairs)
+}
+
 fn Duel.help(self) -> Text {
   commands = match @phase {
     :drawing(_) => guide.drawing_commands
     :pairing(_) => guide.pairing_commands
-    :interval(_) | :over => guide.interval_commands
+    :interval(_, _) | :over => guide.interval_commands
   }
 
   "{commands}{guide.general_commands}"
@@ -141,6 +154,7 @@ fn Duel.obey(edit self, order: Command) -> Text {
 
   match order {
     :keyword(:show) => return @show()
+    :keyword(:census) => return @census()
     :keyword(:help) => return @help()
     :keyword(:rules) => return guide.rules
     :keyword(:quit) => {
@@ -171,7 +185,7 @@ fn Duel.obey(edit self, order: Command) -> Text {
       :blank => {}
       else => fail Refusal { message: "You're pairing wards now, as in AB. Type help for more." }
     }
-    :interval(_) => {
+    :interval(_, _) => {
       if order is not :blank | :keyword(:done) { return guide.interval_commands }
       @begin_election(if @setup.first_role == :draw { :pair } else { :draw })
       return @briefing()
@@ -215,7 +229,7 @@ fn Duel.hold_election(edit self, districts: Districts) -> Text {
   @seats.extend(seats)
   if is_first {
     text += guide.interval_commands
-    @phase = :interval(text)
+    @phase = :interval(districts, text)
     return text
   }
 

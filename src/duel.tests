@@ -62,13 +62,18 @@ fn play_audited(setup: Setup) -> Text {
   var auditor = Auditor(duel.outlook.city, setup.player)
   auditor.check_opening(duel.opening())
   for _ in 0..2 {
-    if duel.phase is :interval(_) { _ = duel.respond("") }
+    if duel.phase is :interval(_, _) { _ = duel.respond("") }
     if duel.phase is :pairing(turn) { _ = duel.respond(report.pair_names(turn.map.pairings[0])) }
     board = duel.respond("show")
     expect board.starts_with(report.posted_trends(duel.outlook.trends))
+    auditor.check_census(duel.respond("census"), board)
     results = duel.respond("done")
     auditor.check_election(board, results)
-    if not duel.is_over() { expect results.ends_with(duel.respond("show")) }
+    if not duel.is_over() {
+      auditor.check_census(duel.respond("census"), results)
+      expect results.ends_with(duel.respond("show"))
+    }
+
     printed += results
   }
 
@@ -161,6 +166,37 @@ test "help lists swap, which is only for drawing" {
   expect pairing.respond("swap c2 a3").starts_with("You're pairing wards now")
 }
 
+test "a census shows the households of each block and ward" {
+  var duel = new_duel(2, :draw)
+  _ = duel.respond("map AAABBB CCCDDD EEEFFF GGGHHH IIIJJJ KKKLLL")
+  expect duel.respond("help").contains("census")
+  expect duel.respond("census") == """
+          a       b       c       d       e       f      Ward  Households
+      ┌───────────────────────┬───────────────────────┐  A             46
+    1 │ A 16    A 14    A 16  │ B 17    B 16    B 14  │  B             47
+      ├───────────────────────┼───────────────────────┤  C             42
+    2 │ C 13    C 15    C 14  │ D 14    D 13    D 16  │  D             43
+      ├───────────────────────┼───────────────────────┤  E             49
+    3 │ E 17    E 16    E 16  │ F 17    F 13    F 14  │  F             44
+      ├───────────────────────┼───────────────────────┤  G             49
+    4 │ G 16    G 17    G 16  │ H 13    H 15    H 15  │  H             43
+      ├───────────────────────┼───────────────────────┤  I             42
+    5 │ I 15    I 13    I 14  │ J 15    J 13    J 14  │  J             42
+      ├───────────────────────┼───────────────────────┤  K             46
+    6 │ K 13    K 16    K 17  │ L 15    L 16    L 14  │  L             45
+      └───────────────────────┴───────────────────────┘
+
+    """
+}
+
+test "a census lists just the districts that have been made" {
+  var duel = new_duel(0, :pair)
+  expect not duel.respond("census").contains("District")
+  _ = duel.respond("ED")
+  census = duel.respond("census")
+  expect census.cut_text("District  Households\n").1?.lines().map(row => "{row[..2]}") == ["DE"]
+}
+
 // A change to a draft or a pairing, or a request that mustn't disturb it.
 type Edit = change(u8, u8) | undo | look(u8)
 
@@ -168,7 +204,7 @@ type Edit = change(u8, u8) | undo | look(u8)
 fn and_back(edits: List<Edit>) -> List<Edit> { edits + List.filled(edits.size, Edit.undo) }
 
 fn look(edit duel: Duel, choice: u8) {
-  _ = duel.respond(["", "show", "hint", "test", "options", "nonsense"][choice % 6])
+  _ = duel.respond(["", "show", "census", "hint", "test", "options", "nonsense"][choice % 7])
 }
 
 test "a draft is what was typed, less what was undone" (edits: List<Edit>) {

@@ -10,7 +10,7 @@ spec fn stands_still(before: Duel, after: Duel) -> Bool {
     and match after.phase {
       :drawing(_) => before.phase is :drawing(_)
       :pairing(turn) => before.phase is :pairing(earlier) and turn.map == earlier.map
-      :interval(_) => after.phase == before.phase
+      :interval(_, _) => after.phase == before.phase
       :over => true
     }
 }
@@ -22,7 +22,7 @@ spec fn holds_election(before: Duel, districts: Districts, after: Duel) -> Bool 
     and rolls_night(before, after)
     and after.seats == before.seats + election.count(districts, after.outlook.city)
     and identical(after.map_dice, before.map_dice)
-    and if before.seats.is_empty() { after.phase is :interval(_) } else { after.phase is :over }
+    and if before.seats.is_empty() { after.phase is :interval(_, _) } else { after.phase is :over }
 }
 
 // The city's dice decided how many moved, and neither the map nor the computer's dice had a say.
@@ -73,7 +73,7 @@ spec fn can_hand_in(duel: Duel) -> Bool {
   match duel.phase {
     :drawing(turn) => ward_map.is_lawful_map(turn.draft)
     :pairing(turn) => ward_map.is_pairing(turn.map.layout, turn.pairs)
-    :interval(_) | :over => false
+    :interval(_, _) | :over => false
   }
 }
 
@@ -87,7 +87,7 @@ spec fn are_agreed(duel: Duel, districts: Districts) -> Bool {
       districts.map.layout == turn.draft and districts.pairs == reply.pairs
     }
     :pairing(turn) => districts.map == turn.map and districts.pairs == turn.pairs
-    :interval(_) | :over => false
+    :interval(_, _) | :over => false
   }
 }
 
@@ -147,7 +147,7 @@ fn computers_map(level: Level, outlook: Outlook, party: Party, take dice: Rng) -
 }
 
 spec fn reverses_roles(before: Duel, after: Duel) -> Bool {
-  before.phase is :interval(_)
+  before.phase is :interval(_, _)
     and after.outlook.city == before.outlook.city
     and after.seats == before.seats
     and posts_trends(after, before.city_dice)
@@ -180,11 +180,11 @@ spec fn obeys(before: Duel, order: Command, after: Duel) -> Bool {
       order is :keyword(:quit) or has_voted
     })
     // Asking to see something changes nothing, not even what `undo` will take back.
-    and (if order is :keyword(:show | :help | :rules | :hint | :test | :options) {
+    and (if order is :keyword(:show | :census | :help | :rules | :hint | :test | :options) {
       identical(after, before)
     })
     // Enter and `done` go on to the second election, and nothing else does.
-    and (if before.phase is :interval(_) and order is not :keyword(:quit) {
+    and (if before.phase is :interval(_, _) and order is not :keyword(:quit) {
       if order is :blank | :keyword(:done) {
         reverses_roles(before, after)
       } else {

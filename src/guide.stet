@@ -35,4 +35,5 @@ pub const pairing_commands = """
 
 pub const interval_commands = "Press Enter to go on to the second election.\n"
 
-pub const general_commands = "You can always type show, rules, help or quit.\n"
+pub const general_commands =
+  "You can always type show, census (to count households), rules, help or quit.\n"

@@ -1,4 +1,5 @@
 // Draws the city and its borders as lines of text.
+import ./census { Census }
 import ./city { Party }
 import ./forecast { Outlook }
 import ./grid { Block, side }
@@ -17,6 +18,20 @@ pub fn signed(number: Int) -> Text {
 // Each block shows its ward and the viewer's lead there. Paired wards share one outline. The lines
 // of `panel` go on the right.
 pub fn draw(outlook: Outlook, viewer: Party, layout: Layout, pairs: Pairs, panel: [Text]) -> Text {
+  labels = grid.all_blocks.map(block => {
+    signed(outlook.city.blocks[block].lead(viewer)).pad_start(3) + arrow(outlook, viewer, block)
+  })
+
+  draw_labeled(labels, layout, pairs, panel)
+}
+
+// The same, with each block's households in place of a lead.
+pub fn draw_census(census: Census, layout: Layout, pairs: Pairs, panel: [Text]) -> Text {
+  draw_labeled(census.households.map(count => "{count} ".pad_start(4)), layout, pairs, panel)
+}
+
+// Each block's label takes four columns.
+fn draw_labeled(labels: [Text], layout: Layout, pairs: Pairs, panel: [Text]) -> Text {
   outlines = Outlines { layout, pairs }
   var heading = "   "
   for column in 0..side { heading.add("   {grid.column_name(column)}    ") }
@@ -26,8 +41,7 @@ pub fn draw(outlook: Outlook, viewer: Party, layout: Layout, pairs: Pairs, panel
     var line = "{row + 1} │"
     for column in 0..side {
       block = grid.block_at(row, column) else panic("it's on the grid")
-      lead = signed(outlook.city.blocks[block].lead(viewer)).pad_start(3)
-      line.add(" {ward_name(layout.ward_of[block])}{lead}{arrow(outlook, viewer, block)} ")
+      line.add(" {ward_name(layout.ward_of[block])}{labels[block]} ")
       line.add(if outlines.has_wall_left_of(row, column + 1) { "│" } else { " " })
     }
 

@@ -1,4 +1,5 @@
 // The tables that describe the trends, the prospects and the results.
+import ./census { Census }
 import ./city { City, Party }
 import ./election { Seat }
 import ./forecast { Forecast, Outlook }
@@ -83,6 +84,23 @@ pub fn district_board(outlook: Outlook, viewer: Party, layout: Layout, pairs: Pa
   }
 
   picture.draw(outlook, viewer, layout, pairs, panel)
+}
+
+// The households of each block, each ward, and each district that has been made.
+pub fn census_board(census: Census, layout: Layout, pairs: Pairs) -> Text {
+  var panel: List<Text> = ["Ward  Households"]
+  for ward in all_wards {
+    panel.push("{ward_name(ward)}{right("{census.in_ward(layout, ward)}", 15)}")
+  }
+
+  var text = picture.draw_census(census, layout, pairs, panel)
+  if not pairs.list().is_empty() { text.add("\nDistrict  Households\n") }
+  for (one, other) in pairs.list() {
+    households = census.in_ward(layout, one) + census.in_ward(layout, other)
+    text.add("{pair_name(one, other)}{right("{households}", 18)}\n")
+  }
+
+  text
 }
 
 fn holder(seat: Seat) -> Str { seat.winner?.title else "vacant" }
