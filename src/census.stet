@@ -19,6 +19,8 @@ pub fn Census.new(city: City) -> Census {
   Census { households }
 }
 
+pub fn Census.total(self) -> Int { @households.sum() }
+
 pub spec fn Census.population(self, layout: Layout, ward: Ward) -> Int {
   range_list(0, block_count)
     .sum(block => if layout.ward_of[block] == ward { @households[block] } else { 0 })

@@ -71,7 +71,7 @@ pub proof fn level_seats_end_as_foretold(duel: Duel) {
 
 spec fn can_hand_in(duel: Duel) -> Bool {
   match duel.phase {
-    :drawing(turn) => ward_map.is_lawful_map(turn.draft)
+    :drawing(turn) => ward_map.is_lawful_map(turn.draft, turn.limit)
     :pairing(turn) => ward_map.is_pairing(turn.map.layout, turn.pairs)
     :interval(_, _) | :over => false
   }

@@ -34,7 +34,7 @@ fn nearby_map(map: WardMap, edit rng: Rng) -> WardMap? {
   }
 
   if layout == map.layout { return none }
-  WardMap.accept(layout) catch _ { return none }
+  WardMap.accept(layout, map.limit) catch _ { return none }
 }
 
 // Returns the ward that the block went to, or none if it touches no other.
@@ -54,7 +54,7 @@ fn relettered(map: WardMap) -> WardMap {
     ward = seen.find(ward) else panic("it was just added")
   }
 
-  WardMap.accept(layout) catch _ { panic("the letters make no difference to the rules") }
+  WardMap.accept(layout, map.limit) catch _ { panic("the letters make no difference to the rules") }
 }
 
 // Returns the lead in seats that the mapmaker can expect if its rival pairs as well as possible.
@@ -67,13 +67,17 @@ pub fn secured_lead(outlook: Outlook, mapmaker: Party, map: WardMap) -> F64 {
 fn reassigned(map: WardMap, block: Block, ward: Ward) -> WardMap? {
   claim every layout: Layout {
     if reassigns(map.layout, block, ward, layout) {
-      if result is some(changed) { changed.layout == layout } else { not is_lawful_map(layout) }
+      if result is some(changed) {
+        changed.layout == layout
+      } else {
+        not is_lawful_map(layout, map.limit)
+      }
     }
   }
 
   var layout = copy map.layout
   layout.ward_of[block] = ward
-  WardMap.accept(layout) catch _ { return none }
+  WardMap.accept(layout, map.limit) catch _ { return none }
 }
 
 spec fn reassigns(before: Layout, block: Block, ward: Ward, after: Layout) -> Bool {

@@ -1,9 +1,11 @@
 // Layouts and cities that the tests of several modules share.
 import random
+import ./census { Census }
 import ./city { City, Party, Votes }
 import ./election
 import ./forecast { Outlook }
 import ./grid { Block, block_count }
+import ./limit { Limit }
 import ./pairs { Pairs }
 import ./trends { Move, Trend }
 import ./ward_map { Districts, WardMap }
@@ -37,6 +39,12 @@ pub fn outlook_of(seed: Int) -> Outlook {
   var rng = random.new(seed)
   city = City.generate(edit rng)
   Outlook { city, trends: trends.post(city, edit rng) }
+}
+
+// A limit for the city that a duel with this seed begins in.
+pub fn limit_of(seed: Size, percent: Int) -> Limit {
+  var rng = random.stream(seed, 0)
+  Limit { census: Census(City.generate(edit rng)), percent }
 }
 
 // Lists every way that the night could go.

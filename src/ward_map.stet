@@ -1,5 +1,6 @@
 // Maps and districts that keep the rules. Only this module can make them, and an election can be
 // held on nothing else, whether the player or the computer drew it.
+import ./limit { Limit }
 import ./pairs { Pairs }
 import ./wards { Layout, Ward, are_neighbors, fewest_blocks, is_connected, most_blocks, ward_count }
 
@@ -7,23 +8,38 @@ pub spec fn has_lawful_shape(layout: Layout, ward: Ward) -> Bool {
   2 <= layout.ward_of.count_of(ward) <= 4 and is_connected(layout, ward)
 }
 
+// With no limit, a ward may have any number of households.
+pub spec fn is_in_range(layout: Layout, ward: Ward, limit: Limit?) -> Bool {
+  if limit is some(rule) { rule.is_near_share(rule.census.population(layout, ward)) }
+}
+
 // Every ward is paired with another that it shares a border with.
 pub spec fn is_pairing(layout: Layout, pairs: Pairs) -> Bool {
   every ward: Ward { are_neighbors(layout, ward, pairs.partner[ward]) }
 }
 
-pub spec fn is_lawful_map(layout: Layout) -> Bool {
+pub spec fn is_lawful_map(layout: Layout, limit: Limit?) -> Bool {
   (every ward: Ward { has_lawful_shape(layout, ward) })
+    and (every ward: Ward { is_in_range(layout, ward, limit) })
     and (any pairs: Pairs { is_pairing(layout, pairs) })
 }
 
-// A map that has been accepted, with every way to pair its wards.
-pub type WardMap { pub readonly layout: Layout, pub readonly pairings: List<Pairs> }
+// A map that has been accepted, with the limit that it had to keep and every way to pair its wards.
+pub type WardMap {
+  pub readonly layout: Layout,
+  pub readonly limit: Limit?,
+  pub readonly pairings: List<Pairs>,
+}
   claim every ward: Ward { has_lawful_shape(@layout, ward) }
+  claim every ward: Ward { is_in_range(@layout, ward, @limit) }
   claim every pairs: Pairs { @pairings.has(pairs) == is_pairing(@layout, pairs) }
   claim @pairings.size > 0
 
-pub type MapFault = wrong_size(ward: Ward, blocks: Size) | in_pieces(Ward) | cannot_be_paired
+pub type MapFault =
+  | wrong_size(ward: Ward, blocks: Size)
+  | in_pieces(Ward)
+  | out_of_range(ward: Ward, households: Int, fewest: Int, most: Int)
+  | cannot_be_paired
 
 pub fn shape_fault(layout: Layout, ward: Ward) -> MapFault? {
   claim (result is none) == has_lawful_shape(layout, ward)
@@ -33,10 +49,19 @@ pub fn shape_fault(layout: Layout, ward: Ward) -> MapFault? {
   if layout.is_in_one_piece(ward) { none } else { :in_pieces(ward) }
 }
 
-// Fails with the first fault that it finds.
-pub fn WardMap.accept(layout: Layout) -> WardMap {
-  claim succeeds == is_lawful_map(layout)
-  claim if succeeds { result.layout == layout }
+pub fn range_fault(layout: Layout, ward: Ward, limit: Limit?) -> MapFault? {
+  claim (result is none) == is_in_range(layout, ward, limit)
+
+  rule = try limit
+  households = rule.census.in_ward(layout, ward)
+  if rule.allows(households) { return none }
+  :out_of_range(ward, households, rule.fewest(), rule.most())
+}
+
+// Fails with the first fault that it finds. The limit comes last, so that it hides no other fault.
+pub fn WardMap.accept(layout: Layout, limit: Limit? = none) -> WardMap {
+  claim succeeds == is_lawful_map(layout, limit)
+  claim if succeeds { result.layout == layout and result.limit == limit }
 
   for ward in 0..ward_count {
     if shape_fault(layout, ward) is some(fault) { fail fault }
@@ -45,7 +70,12 @@ pub fn WardMap.accept(layout: Layout) -> WardMap {
   pairings = Pairs().completions(layout.borders())
   if pairings.is_empty() { fail MapFault.cannot_be_paired }
   prove is_pairing(layout, pairings[0])
-  WardMap { layout, pairings }
+
+  for ward in 0..ward_count {
+    if range_fault(layout, ward, limit) is some(fault) { fail fault }
+  }
+
+  WardMap { layout, limit, pairings }
 }
 
 // A map whose wards have been paired. Each pair is a district, which has one seat.
