@@ -1,7 +1,7 @@
 // How many households each block has. It says nothing of their parties, or of the trends.
 import ./city { City }
 import ./grid { Block, block_count }
-import ./wards { Layout, Ward }
+import ./wards { Layout, Region, Ward }
 
 pub data Census { households: [Int; block_count] }
 
@@ -29,9 +29,13 @@ pub spec fn Census.population(self, layout: Layout, ward: Ward) -> Int {
 pub fn Census.in_ward(self, layout: Layout, ward: Ward) -> Int {
   claim result == @population(layout, ward)
 
+  @in_region(layout.region_of(ward))
+}
+
+pub fn Census.in_region(self, region: Region) -> Int {
   var total = 0
   for block in 0..block_count {
-    if layout.ward_of[block] == ward { total += @households[block] }
+    if region[block] { total += @households[block] }
   }
 
   total

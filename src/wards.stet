@@ -56,6 +56,14 @@ pub fn Layout.swapping(self, one: Block, other: Block) -> Layout {
 // Says of each block whether it's in some part of the city.
 pub type Region = [Bool; block_count]
 
+pub fn Layout.region_of(self, ward: Ward) -> Region {
+  claim every block: Block { result[block] == (@ward_of[block] == ward) }
+
+  var region: Region = [false; block_count]
+  for block in 0..block_count { region[block] = @ward_of[block] == ward }
+  region
+}
+
 // A ward is connected if no line can be drawn that cuts it in two without crossing it.
 pub spec fn is_connected(layout: Layout, ward: Ward) -> Bool {
   every region: Region { not cuts_in_two(layout, ward, region) }
