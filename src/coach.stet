@@ -2,7 +2,7 @@
 import ./city { Party }
 import ./computer { Level }
 import ./forecast { Outlook }
-import ./grid
+import ./grid { block_name }
 import ./mapmaker
 import ./pairs { Pairs }
 import ./report { pair_name, pair_names }
@@ -48,11 +48,18 @@ pub fn preview(outlook: Outlook, player: Party, map: WardMap) -> Text {
 }
 
 pub fn drawing_hint(outlook: Outlook, player: Party, map: WardMap) -> Text {
-  change = mapmaker.best_single_change(outlook, player, map)
-    else return "No single block improves this map, but moving several might.\n"
-  reply = strategy.best_reply(outlook, player.rival(), change.map)
-  "Try {ward_name(change.ward)} {grid.block_name(change.block)}. "
-    + "You could then expect {expectation(outlook, player, reply)}.\n"
+  found = mapmaker.best_single_change(outlook, player, map) else {
+    kinds = if map.limit is none { "block" } else { "block or swap" }
+    return "No single {kinds} improves this map, but moving several might.\n"
+  }
+
+  command = match found.change {
+    :assign(block, ward) => "{ward_name(ward)} {block_name(block)}"
+    :swap(one, other) => "swap {block_name(one)} {block_name(other)}"
+  }
+
+  reply = strategy.best_reply(outlook, player.rival(), found.map)
+  "Try {command}. You could then expect {expectation(outlook, player, reply)}.\n"
 }
 
 // Suggests a pair from a best pairing, choosing the one that keeps most of the player's pairs.

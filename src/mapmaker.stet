@@ -4,6 +4,7 @@ import random { Rng }
 import ./city { Party }
 import ./forecast { Outlook }
 import ./grid { Block, block_count }
+import ./limit { Limit }
 import ./strategy { Worth }
 import ./ward_map { WardMap, is_lawful_map }
 import ./wards { Layout, Ward, ward_count }
@@ -63,12 +64,41 @@ pub fn secured_lead(outlook: Outlook, mapmaker: Party, map: WardMap) -> F64 {
   -F64(worth.total(strategy.best_districts(map, worth).pairs)) / F64(outlook.night_count())
 }
 
-// Returns the map with this block in this ward, or none if that isn't lawful.
-fn reassigned(map: WardMap, block: Block, ward: Ward) -> WardMap? {
+// The smallest changes to a map, which are those that a hint suggests.
+pub type Change = assign(Block, Ward) | swap(Block, Block)
+
+// Under a limit a single block can seldom move lawfully, so a swap counts as a change too. Its
+// blocks are named in reading order.
+spec fn counts_as_change(change: Change, limit: Limit?) -> Bool {
+  match change {
+    :assign(_, _) => true
+    :swap(one, other) => limit is not none and one < other
+  }
+}
+
+fn all_changes(limit: Limit?) -> List<Change> {
+  claim every change: Change { result.has(change) == counts_as_change(change, limit) }
+
+  var changes = List<Change>()
+  for block in 0..block_count {
+    for ward in 0..ward_count { changes.push(:assign(block, ward)) }
+  }
+
+  if limit is none { return changes }
+  for one in 0..block_count {
+    for other in one + 1..block_count { changes.push(:swap(one, other)) }
+  }
+
+  changes
+}
+
+// Returns the map after this change, or none if that isn't lawful.
+fn changed(map: WardMap, change: Change) -> WardMap? {
+  claim if result is some(next) { next.limit == map.limit }
   claim every layout: Layout {
-    if reassigns(map.layout, block, ward, layout) {
-      if result is some(changed) {
-        changed.layout == layout
+    if makes(map.layout, change, layout) {
+      if result is some(next) {
+        next.layout == layout
       } else {
         not is_lawful_map(layout, map.limit)
       }
@@ -76,13 +106,22 @@ fn reassigned(map: WardMap, block: Block, ward: Ward) -> WardMap? {
   }
 
   var layout = copy map.layout
-  layout.ward_of[block] = ward
+  match change {
+    :assign(block, ward) => layout.ward_of[block] = ward
+    :swap(one, other) => layout = layout.swapping(one, other)
+  }
+
   WardMap.accept(layout, map.limit) catch _ { return none }
 }
 
-spec fn reassigns(before: Layout, block: Block, ward: Ward, after: Layout) -> Bool {
-  every other: Block {
-    after.ward_of[other] == if other == block { ward } else { before.ward_of[other] }
+spec fn makes(before: Layout, change: Change, after: Layout) -> Bool {
+  every block: Block {
+    after.ward_of[block] == match change {
+      :assign(given, ward) if block == given => ward
+      :swap(one, other) if block == one => before.ward_of[other]
+      :swap(one, other) if block == other => before.ward_of[one]
+      else => before.ward_of[block]
+    }
   }
 }
 
@@ -90,19 +129,19 @@ spec fn is_better(outlook: Outlook, mapmaker: Party, map: WardMap, other: WardMa
   secured_lead(outlook, mapmaker, map) > secured_lead(outlook, mapmaker, other)
 }
 
-// Giving this block to this ward makes a lawful map, and a better one.
-spec fn gains(outlook: Outlook, mapmaker: Party, map: WardMap, block: Block, ward: Ward) -> Bool {
-  reassigned(map, block, ward) is some(changed) and is_better(outlook, mapmaker, changed, map)
+// This change makes a lawful map, and a better one.
+spec fn gains(outlook: Outlook, mapmaker: Party, map: WardMap, change: Change) -> Bool {
+  changed(map, change) is some(next) and is_better(outlook, mapmaker, next, map)
 }
 
 spec fn can_gain(outlook: Outlook, mapmaker: Party, map: WardMap) -> Bool {
-  any block: Block {
-    any ward: Ward { gains(outlook, mapmaker, map, block, ward) }
+  any change: Change {
+    counts_as_change(change, map.limit) and gains(outlook, mapmaker, map, change)
   }
 }
 
-// Apart from its letters, the map is better than the draft, or else it's a draft that no change of
-// one block would improve.
+// Apart from its letters, the map is better than the draft, or else it's a draft that no single
+// change would improve.
 pub spec fn improves_on(outlook: Outlook, mapmaker: Party, draft: WardMap, map: WardMap) -> Bool {
   any found: WardMap {
     map == relettered(found)
@@ -113,7 +152,7 @@ pub spec fn improves_on(outlook: Outlook, mapmaker: Party, draft: WardMap, map: 
 
 // Returns the best map that simulated annealing finds in this many steps from `start`. Early on it
 // often accepts a worse map, to get out of a dead end, and by the end it hardly ever does. If it
-// finds nothing better than `start`, this falls back on the best change of one block.
+// finds nothing better than `start`, this falls back on the best single change.
 pub fn improve(
   outlook: Outlook,
   mapmaker: Party,
@@ -145,45 +184,42 @@ pub fn improve(
     current_lead = lead
   }
 
-  // A short search can wander past a gain that was one block from where it began.
-  if best == start and best_single_change(outlook, mapmaker, start) is some(change) {
-    best = change.map
+  // A short search can wander past a gain that was one change from where it began.
+  if best == start and best_single_change(outlook, mapmaker, start) is some(found) {
+    best = found.map
   }
 
   relettered(best)
 }
 
-// Giving this block to this ward makes this map.
-pub data Change { block: Block, ward: Ward, map: WardMap }
+// This change makes this map.
+pub data Improvement { change: Change, map: WardMap }
 
-// Returns none if no lawful change of one block is an improvement.
-pub fn best_single_change(outlook: Outlook, mapmaker: Party, map: WardMap) -> Change? {
-  claim if result is some(change) {
-    is_better(outlook, mapmaker, change.map, map)
+// Returns none if no lawful change is an improvement. Of equally good ones, it takes the first.
+pub fn best_single_change(outlook: Outlook, mapmaker: Party, map: WardMap) -> Improvement? {
+  claim if result is some(found) {
+    is_better(outlook, mapmaker, found.map, map) and found.map.limit == map.limit
   } else {
     not can_gain(outlook, mapmaker, map)
   }
 
-  var best: Change? = none, best_lead = secured_lead(outlook, mapmaker, map)
-  for block in 0..block_count {
-    for ward in 0..ward_count {
-      invariant if best is some(change) {
-        is_better(outlook, mapmaker, change.map, map)
-          and best_lead > secured_lead(outlook, mapmaker, map)
-      } else {
-        identical(best_lead, secured_lead(outlook, mapmaker, map)) and every b: Block {
-          every w: Ward {
-            if b < block or (b == block and w < ward) { not gains(outlook, mapmaker, map, b, w) }
-          }
-        }
-      }
+  changes = all_changes(map.limit)
+  var best: Improvement? = none, best_lead = secured_lead(outlook, mapmaker, map)
+  for at, change in changes {
+    invariant if best is some(found) {
+      is_better(outlook, mapmaker, found.map, map)
+        and found.map.limit == map.limit
+        and best_lead > secured_lead(outlook, mapmaker, map)
+    } else {
+      identical(best_lead, secured_lead(outlook, mapmaker, map))
+        and every tried in changes[..at] { not gains(outlook, mapmaker, map, tried) }
+    }
 
-      changed = reassigned(map, block, ward) else continue
-      lead = secured_lead(outlook, mapmaker, changed)
-      if lead > best_lead {
-        best = Change { block, ward, map: changed }
-        best_lead = lead
-      }
+    next = changed(map, change) else continue
+    lead = secured_lead(outlook, mapmaker, next)
+    if lead > best_lead {
+      best = Improvement { change, map: next }
+      best_lead = lead
     }
   }
 

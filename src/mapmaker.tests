@@ -1,3 +1,4 @@
+import ./census { Census }
 import ./samples { outlook_of }
 
 test "the search never returns a worse map than it was given" (seed: Int, party: Party, steps: u8) {
@@ -54,9 +55,36 @@ test "a suggested change is one block, and is an improvement" (seed: Int, party:
   var rng = random.new(seed)
   outlook = outlook_of(seed)
   map = neutral_map(edit rng)
-  change = best_single_change(outlook, party, map) else return
+  found = best_single_change(outlook, party, map) else return
+  :assign(block, ward) = found.change else panic("there are no swaps without a limit")
   var expected = copy map.layout
-  expected.ward_of[change.block] = change.ward
-  expect change.map.layout == expected
-  expect secured_lead(outlook, party, change.map) > secured_lead(outlook, party, map)
+  expected.ward_of[block] = ward
+  expect found.map.layout == expected
+  expect secured_lead(outlook, party, found.map) > secured_lead(outlook, party, map)
+}
+
+test "under a limit, no block or swap does better than the suggested change" (
+  seed: Int,
+  party: Party,
+) {
+  outlook = outlook_of(seed)
+  limit = Limit { census: Census(outlook.city), percent: each(20, 50) }
+  map = WardMap.accept(samples.ladder(), limit)
+  var layouts = List<Layout>()
+  for block in grid.all_blocks {
+    for other in grid.all_blocks {
+      var layout = copy map.layout
+      layout.ward_of[block] = map.layout.ward_of[other]
+      layouts.push_unique(layout)
+      layout.ward_of[other] = map.layout.ward_of[block]
+      layouts.push_unique(layout)
+    }
+  }
+
+  suggested = best_single_change(outlook, party, map)?.map else map
+  expect layouts.has(suggested.layout) and suggested.limit == limit
+  for layout in layouts {
+    rival = WardMap.accept(layout, limit) catch _ { continue }
+    expect secured_lead(outlook, party, rival) <= secured_lead(outlook, party, suggested)
+  }
 }
