@@ -2,6 +2,7 @@
 import random { Rng }
 import ./city { Party }
 import ./forecast { Outlook }
+import ./limit { Limit }
 import ./mapmaker
 import ./strategy
 import ./ward_map { Districts, WardMap }
@@ -16,23 +17,29 @@ fn Level.view_of(self, outlook: Outlook) -> Outlook {
   if @reads_trends { outlook } else { Outlook { ..outlook, trends: [] } }
 }
 
-pub fn draw(level: Level, outlook: Outlook, party: Party, edit rng: Rng) -> WardMap {
+pub fn draw(
+  level: Level,
+  outlook: Outlook,
+  party: Party,
+  edit rng: Rng,
+  asked: Limit? = none,
+) -> WardMap {
   // It improves on the clerk's draft, though the easy level judges maps as if nobody would move.
   claim mapmaker.improves_on(
     if level == :easy { Outlook { city: outlook.city, trends: [] } } else { outlook },
     party,
-    clerks_draft(old rng),
+    clerks_draft(old rng, asked),
     result,
   )
 
-  start = mapmaker.neutral_map(edit rng)
+  start = mapmaker.neutral_map(edit rng, asked)
   mapmaker.improve(level.view_of(outlook), party, start, level.search_steps, edit rng)
 }
 
 // A claim can't call a function that rolls dice, so this rolls a copy.
-fn clerks_draft(rng: Rng) -> WardMap {
+fn clerks_draft(rng: Rng, asked: Limit?) -> WardMap {
   var dice = copy rng
-  mapmaker.neutral_map(edit dice)
+  mapmaker.neutral_map(edit dice, asked)
 }
 
 pub fn pair(level: Level, outlook: Outlook, party: Party, map: WardMap) -> Districts {

@@ -1,4 +1,5 @@
-import ./city { Votes }
+import ./census { Census }
+import ./city { City, Votes }
 import ./election
 import ./samples {
   every_night, ladder, layout_of, lead_if_nobody_moves, level_city, outlook_of, trend_of,
@@ -20,6 +21,33 @@ test "each level draws better maps than the one below" {
   normal = average_secured_lead(:normal)
   expect average_secured_lead(:easy) + 0.5 < normal
   expect normal + 0.5 < average_secured_lead(:hard)
+}
+
+// How much the computer adds to the clerk's draft, on average over these duels' first cities.
+fn average_gain(level: Level, percent: Int, seeds: Size) -> F64 {
+  var total = 0.0
+  for seed in 0..seeds {
+    var city_dice = random.stream(seed, 0), dice = random.stream(seed, 1)
+    city = City.generate(edit city_dice)
+    outlook = Outlook { city, trends: trends.post(city, edit city_dice) }
+    asked = Limit { census: Census(city), percent }
+    draft = clerks_draft(dice, asked)
+    map = draw(level, outlook, :wrens, edit dice, asked)
+    expect map.limit is not none and map.limit == draft.limit
+    total += mapmaker.secured_lead(outlook, :wrens, map)
+      - mapmaker.secured_lead(outlook, :wrens, draft)
+  }
+
+  total / F64(seeds)
+}
+
+test "under a limit, each level still draws better maps than the one below" {
+  set_time_limit(120s)
+  percent = each(10, 20)
+  expect average_gain(:easy, percent, 100) + 0.3 < average_gain(:normal, percent, 100)
+
+  // The hard level is slower, and further ahead.
+  expect average_gain(:normal, percent, 10) + 0.5 < average_gain(:hard, percent, 10)
 }
 
 test "only the easy level draws without reading the trends" {

@@ -6,6 +6,7 @@ import ./forecast { Outlook }
 import ./grid { Block, block_count }
 import ./limit { Limit }
 import ./strategy { Worth }
+import ./surveyor
 import ./ward_map { WardMap, is_lawful_map }
 import ./wards { Layout, Ward, ward_count }
 
@@ -13,10 +14,10 @@ import ./wards { Layout, Ward, ward_count }
 // as well as each other in trials.
 const first_temperature = 0.3
 
-// Returns a random map, which takes no notice of the voters.
-pub fn neutral_map(edit rng: Rng) -> WardMap {
-  strips = Layout.parse("AAABBB CCCDDD EEEFFF GGGHHH IIIJJJ KKKLLL") else panic("it's a layout")
-  var map = WardMap.accept(strips) catch _ { panic("the strips can be paired") }
+// Returns a random map, which takes no notice of the parties or the trends. It keeps the limit
+// that's asked for, widened if it has to be.
+pub fn neutral_map(edit rng: Rng, asked: Limit? = none) -> WardMap {
+  var map = if asked is some(limit) { surveyor.tightest_map(limit) } else { strips() }
   for _ in 0..1500 {
     if nearby_map(map, edit rng) is some(next) { map = next }
   }
@@ -24,8 +25,14 @@ pub fn neutral_map(edit rng: Rng) -> WardMap {
   relettered(map)
 }
 
+fn strips() -> WardMap {
+  layout = Layout.parse("AAABBB CCCDDD EEEFFF GGGHHH IIIJJJ KKKLLL") else panic("it's a layout")
+  WardMap.accept(layout) catch _ { panic("the strips can be paired") }
+}
+
 // Tries to give a block to the ward beside it. Half of the time that ward passes on a block of its
-// own, which gets the search past wards that are full. Returns none if the result isn't lawful.
+// own, which gets the search past wards that are full, and past a limit. Returns none if the result
+// isn't lawful.
 fn nearby_map(map: WardMap, edit rng: Rng) -> WardMap? {
   var layout = map.layout
   receiver = try give_away(edit layout, rng.below(block_count), edit rng)

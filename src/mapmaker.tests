@@ -68,8 +68,8 @@ test "under a limit, no block or swap does better than the suggested change" (
   party: Party,
 ) {
   outlook = outlook_of(seed)
-  limit = Limit { census: Census(outlook.city), percent: each(20, 50) }
-  map = WardMap.accept(samples.ladder(), limit)
+  var rng = random.new(seed)
+  map = neutral_map(edit rng, Limit { census: Census(outlook.city), percent: each(10, 30) })
   var layouts = List<Layout>()
   for block in grid.all_blocks {
     for other in grid.all_blocks {
@@ -82,9 +82,18 @@ test "under a limit, no block or swap does better than the suggested change" (
   }
 
   suggested = best_single_change(outlook, party, map)?.map else map
-  expect layouts.has(suggested.layout) and suggested.limit == limit
+  expect layouts.has(suggested.layout) and suggested.limit == map.limit
   for layout in layouts {
-    rival = WardMap.accept(layout, limit) catch _ { continue }
+    rival = WardMap.accept(layout, map.limit) catch _ { continue }
     expect secured_lead(outlook, party, rival) <= secured_lead(outlook, party, suggested)
   }
+}
+
+test "under a limit, the shortest search takes a swap if no single block would gain" {
+  outlook = outlook_of(each(0..20))
+  var rng = random.new(0)
+  start = neutral_map(edit rng, Limit { census: Census(outlook.city), percent: 20 })
+  found = best_single_change(outlook, :wrens, start) else return
+  expect found.change is :swap(_, _)
+  expect improve(outlook, :wrens, start, 0, edit rng) == relettered(found.map)
 }
