@@ -65,5 +65,5 @@ fn DrawingTurn.status(self) -> Text {
 }
 
 pub fn DrawingTurn.show(self, outlook: Outlook, player: Party) -> Text {
-  report.ward_board(outlook, player, @draft) + "{@status()}\n"
+  report.ward_board(outlook, player, @draft, @limit) + "{@status()}\n"
 }

@@ -11,6 +11,7 @@ import ./drawing_turn { DrawingTurn }
 import ./election { Seat }
 import ./forecast { Outlook }
 import ./guide
+import ./limit { Limit, Percent }
 import ./mapmaker
 import ./pairing_turn { PairingTurn }
 import ./pairs { Pairs }
@@ -21,7 +22,7 @@ import ./ward_map { Districts, WardMap }
 
 pub type Role = draw | pair
 
-pub data Setup { seed: Size, player: Party, level: Level, first_role: Role }
+pub data Setup { seed: Size, player: Party, level: Level, first_role: Role, limit: Percent? = none }
 
 type Phase =
   | drawing(DrawingTurn)
@@ -70,7 +71,7 @@ fn Duel.rival(self) -> Party { @setup.player.rival() }
 
 pub fn Duel.opening(self) -> Text {
   votes = @outlook.city.votes()
-  "WARDS THAT DRIFT OVERNIGHT (city {@setup.seed}, {@setup.level.name})\n\n{guide.rules}\n"
+  "WARDS THAT DRIFT OVERNIGHT (city {@setup.seed}, {@setup.level.name})\n\n{@rules()}\n"
     + "You lead the {@setup.player.title}, with {votes.of(@setup.player)} households. "
     + "The computer's {@rival().title} have {votes.of(@rival())}.\n"
     + "{report.tie_break(@outlook.city)}\n{@briefing()}"
@@ -81,16 +82,28 @@ fn Duel.begin_election(edit self, role: Role) {
   claim @setup == old @setup and @outlook.city == old @outlook.city and @seats == old @seats
 
   @outlook.trends = trends.post(@outlook.city, edit @city_dice)
+  asked = @setup.limit_for(@outlook.city)
   @phase = match role {
-    :draw => :drawing(DrawingTurn(mapmaker.neutral_map(edit @map_dice).layout))
-    :pair => :pairing(PairingTurn(computer.draw(@setup.level, @outlook, @rival(), edit @map_dice)))
+    :draw => {
+      draft = mapmaker.neutral_map(edit @map_dice, asked)
+      :drawing(DrawingTurn(draft.layout, draft.limit))
+    }
+    :pair => {
+      :pairing(PairingTurn(computer.draw(@setup.level, @outlook, @rival(), edit @map_dice, asked)))
+    }
   }
 }
 
+// The limit that an election in this city starts from, before any widening.
+fn Setup.limit_for(self, city: City) -> Limit? {
+  Limit { census: Census(city), percent: try @limit }
+}
+
 fn Duel.briefing(self) -> Text {
+  unseen = if @setup.limit is none { "the voters" } else { "parties or trends" }
   task = if @phase is :drawing(_) {
     "You draw the wards, and the {@rival().title} will pair them.\n"
-      + "The city clerk has made you a draft, without looking at the voters."
+      + "The city clerk has made you a draft, without looking at {unseen}."
   } else {
     "The {@rival().title} have drawn the wards, and you pair them."
   }
@@ -100,14 +113,27 @@ fn Duel.briefing(self) -> Text {
 }
 
 fn Duel.show(self) -> Text {
-  board = match @phase {
-    :drawing(turn) => turn.show(@outlook, @setup.player)
-    :pairing(turn) => turn.show(@outlook, @setup.player)
+  (limit, board) = match @phase {
+    :drawing(turn) => (turn.limit, turn.show(@outlook, @setup.player))
+    :pairing(turn) => (turn.map.limit, turn.show(@outlook, @setup.player))
     :interval(_, results) => return results
     :over => return ""
   }
 
-  "{report.posted_trends(@outlook.trends)}\n{board}"
+  var text = "{report.posted_trends(@outlook.trends)}\n"
+  if @setup.limit is some(asked) and limit is some(in_force) {
+    text += "{report.posted_limit(asked, in_force)}\n"
+  }
+
+  text + board
+}
+
+fn Duel.rules(self) -> Text {
+  if @setup.limit is some(percent) {
+    "{guide.rules}\n{guide.limit_rules(percent)}"
+  } else {
+    guide.rules
+  }
 }
 
 fn Duel.census(self) -> Text {
@@ -156,7 +182,7 @@ fn Duel.obey(edit self, order: Command) -> Text {
     :keyword(:show) => return @show()
     :keyword(:census) => return @census()
     :keyword(:help) => return @help()
-    :keyword(:rules) => return guide.rules
+    :keyword(:rules) => return @rules()
     :keyword(:quit) => {
       @phase = :over
       return "You've left the duel.\n"

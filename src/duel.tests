@@ -8,10 +8,21 @@ fn new_duel(seed: Size, first_role: Role, level: Level = :easy) -> Duel {
   Duel(Setup { seed, player: :otters, level, first_role })
 }
 
+fn limited_duel(seed: Size, first_role: Role, limit: Percent) -> Duel {
+  Duel(Setup { seed, player: :otters, level: :normal, first_role, limit })
+}
+
+const strips = "map AAABBB CCCDDD EEEFFF GGGHHH IIIJJJ KKKLLL"
+
 // Finishes the player's turn in a lawful way, and returns what the game then prints.
 fn play_turn(edit duel: Duel) -> Text {
   if duel.phase is :drawing(_) {
-    _ = duel.respond("map AAABBB CCCDDD EEEFFF GGGHHH IIIJJJ KKKLLL")
+    _ = duel.respond(strips)
+
+    // A limit may rule the strips out, but never the clerk's draft.
+    if duel.setup.limit is not none {
+      while duel.respond("undo") != "There's nothing to undo.\n" {}
+    }
   }
 
   if duel.phase is :pairing(turn) { _ = duel.respond(report.pair_names(turn.map.pairings[0])) }
@@ -150,14 +161,14 @@ test "undo takes back a change in either role, and a refused line leaves nothing
 
 test "a swap is one change, and within a ward it's none" {
   var duel = new_duel(2, :draw)
-  strips = duel.respond("map AAABBB CCCDDD EEEFFF GGGHHH IIIJJJ KKKLLL")
+  board = duel.respond(strips)
   expect duel.respond("swap c2 a3").contains("This map is lawful, and can be paired in 12 ways.")
   expect duel.phase is :drawing(turn)
     and turn.draft == samples.layout_of("AAABBB CCEDDD CEEFFF GGGHHH IIIJJJ KKKLLL")
 
   swapped = duel.respond("show")
   expect duel.respond(each("swap a1 c1", "swap a1 a1")) == swapped
-  expect duel.respond("undo") == strips
+  expect duel.respond("undo") == board
 }
 
 test "help lists swap, which is only for drawing" {
@@ -168,7 +179,7 @@ test "help lists swap, which is only for drawing" {
 
 test "a census shows the households of each block and ward" {
   var duel = new_duel(2, :draw)
-  _ = duel.respond("map AAABBB CCCDDD EEEFFF GGGHHH IIIJJJ KKKLLL")
+  _ = duel.respond(strips)
   expect duel.respond("help").contains("census")
   expect duel.respond("census") == """
           a       b       c       d       e       f      Ward  Households
@@ -260,9 +271,13 @@ test "a pairing is what was typed, less what was undone" (edits: List<Edit>) {
   }
 }
 
-test "a seed gives the same nights, however the duel is played" (seed: Size, player: Party) {
+test "a seed gives the same nights, however the duel is played" (
+  seed: Size,
+  player: Party,
+  limit: Percent?,
+) {
   var one = new_duel(seed, :draw)
-  var other = Duel(Setup { seed, player, level: :normal, first_role: :pair })
+  var other = Duel(Setup { seed, player, level: :normal, first_role: :pair, limit })
   for _ in 0..3 {
     _ = play_turn(edit one)
     _ = play_turn(edit other)
@@ -281,9 +296,10 @@ type Step =
 test "whatever is typed, there's an answer, and every voter votes once in each election" (
   seed: Size,
   first_role: Role,
+  limit: Percent?,
   steps: List<Step>,
 ) {
-  var duel = new_duel(seed, first_role)
+  var duel = Duel(Setup { seed, player: :otters, level: :easy, first_role, limit })
   voters = duel.outlook.city.votes()
   for step in steps {
     if duel.is_over() { break }
@@ -419,4 +435,91 @@ test "the warning of a dead end fits in 80 columns" {
   warning = duel.respond("HK")
   expect warning.contains("can't all be paired now")
   expect warning.lines().all(line => line.char_count() <= 80)
+}
+
+test "the briefing and show give the limit in either role, and the rules explain it" {
+  var duel = limited_duel(2, each(Role.all), 10)
+  range = "\n\nEach ward must have 41 to 49 households (within 10%).\n"
+  expect duel.opening().contains(range) and duel.respond("show").contains(range)
+  expect duel.respond("rules").contains("within 10% of a twelfth of the city's")
+  expect duel.opening().lines().all(line => line.char_count() <= 80)
+}
+
+test "with no limit, none is mentioned" {
+  var duel = new_duel(2, each(Role.all))
+  printed = duel.opening() + duel.respond("rules") + play_turn(edit duel) + duel.respond("")
+  expect not printed.contains(each("limit", "within", "Homes"))
+}
+
+test "the second election's limit is widened only if it has to be" {
+  wider = "No map can be drawn within 10%, so the limit is wider for this election.\n"
+  (seed, notice) = each(
+    (2, "{wider}Each ward must have 40 to 49 households (within 11%)."),
+    (5, "{wider}Each ward must have 39 to 51 households (within 14%)."),
+    (1, "Each ward must have 41 to 49 households (within 10%)."),
+  )
+  var duel = limited_duel(seed, each(Role.all), 10)
+  expect duel.opening().contains("\n\nEach ward must have 41 to 49 households (within 10%).\n")
+  _ = play_turn(edit duel)
+  expect duel.respond("").contains("\n\n{notice}\n") and duel.respond("show").contains(notice)
+  _ = play_turn(edit duel)
+  expect duel.is_over()
+}
+
+test "done, test and hint refuse a draft that's out of range" {
+  var duel = limited_duel(2, :draw, 10)
+  expect duel.respond("show").contains("This map is lawful")
+  board = duel.respond("map ABBCCD AEEFCD GGEFHD IGEJHH IIIJJH KKKLLL")
+  refusal = duel.respond(each("done", "test", "hint"))
+  expect refusal.starts_with("Ward A has 29 households, and must have 41 to 49.\n")
+  expect refusal.lines().size == 7 and board.ends_with(refusal)
+  expect duel.seats.is_empty() and duel.respond("show") == board
+}
+
+test "under a limit, the drawing board gives each ward's households" {
+  var duel = limited_duel(2, :draw, 10)
+  expect duel.respond(strips).contains("This map is lawful, and can be paired in 13 ways.")
+  expect duel.respond("swap c2 a3").ends_with("""
+          a       b       c       d       e       f      Blocks Homes Lead  Morning
+      ┌───────────────────────┬───────────────────────┐  A    3    46   -2       -2
+    1 │ A -2    A +2    A -2  │ B +5    B +6    B  0  │  B    3    47  +11      +11
+      ├───────────────┬───────┼───────────────────────┤  C    3    45  -13      -13
+    2 │ C -1    C -9  │ E -2  │ D +4    D -3↓   D -2  │  D    3    43   -1   -7..-1
+      │       ┌───────┘       ├───────────────────────┤  E    3    46   -4       -4
+    3 │ C -3  │ E  0    E -2  │ F -3    F -1    F -2  │  F    3    44   -6       -6
+      ├───────┴───────────────┼───────────────────────┤  G    3    49   +3   -2..+8
+    4 │ G  0↑   G +1↓   G +2  │ H +1    H -7    H -3↓ │  H    3    43   -9 -18..-13
+      ├───────────────────────┼───────────────────────┤  I    3    42  +12   +4..+9
+    5 │ I +3    I +3    I +6↓ │ J +3    J +1    J +2  │  J    3    42   +6       +6
+      ├───────────────────────┼───────────────────────┤  K    3    46  +16 +19..+24
+    6 │ K +5    K +4    K +7↑ │ L +1    L -2↑   L -6↑ │  L    3    45   -7   -3..+8
+      └───────────────────────┴───────────────────────┘
+    This map is lawful, and can be paired in 12 ways. Type done to hand it in.
+
+    """)
+}
+
+test "under a limit, a hint may be a swap" {
+  (seed, hint) = each(
+    (4, "Try swap d3 f4. You could then expect 3.57 seats to their 2.29.\n"),
+    (2, "No single block or swap improves this map, but moving several might.\n"),
+  )
+  var duel = limited_duel(seed, :draw, 20)
+  _ = duel.respond(strips)
+  expect duel.respond("hint") == hint
+}
+
+test "under a limit, the computer starts from the draft that the player would be given" (
+  seed: Size,
+  limit: Percent,
+) {
+  var drawing = Duel(Setup { seed, player: :wrens, level: :normal, first_role: :draw, limit })
+  :drawing(clerks) = copy drawing.phase else panic("the player draws first")
+  :pairing(computers) = limited_duel(seed, :pair, limit).phase else panic("the player pairs first")
+  if drawing.respond("hint").starts_with("No single") and computers.map.layout == clerks.draft {
+    return
+  }
+
+  expect mapmaker.secured_lead(drawing.outlook, :wrens, computers.map)
+    > mapmaker.secured_lead(drawing.outlook, :wrens, clerks.finish())
 }

@@ -100,11 +100,13 @@ spec fn posts_trends(duel: Duel, city_dice: Rng) -> Bool {
 // The player has this role. If the computer drew the map, it went by nothing but its level, these
 // dice, and the city and trends that the player is shown. Nothing else has touched those dice.
 spec fn begins_election(duel: Duel, role: Role, map_dice: Rng) -> Bool {
+  asked = duel.setup.limit_for(duel.outlook.city)
   match role {
-    :draw => duel.phase is :drawing(_) and identical(duel.map_dice, dice_after_draft(map_dice))
+    :draw =>
+      duel.phase is :drawing(_) and identical(duel.map_dice, dice_after_draft(map_dice, asked))
     :pair => {
       (map, dice) =
-        computers_map(duel.setup.level, duel.outlook, duel.setup.player.rival(), map_dice)
+        computers_map(duel.setup.level, duel.outlook, duel.setup.player.rival(), map_dice, asked)
       duel.phase is :pairing(turn) and turn.map == map and identical(duel.map_dice, dice)
     }
   }
@@ -136,13 +138,19 @@ fn rolled_moves(posted: [Trend], take dice: Rng) -> (List<Move>, Rng) {
   (moves, dice)
 }
 
-fn dice_after_draft(take dice: Rng) -> Rng {
-  _ = mapmaker.neutral_map(edit dice)
+fn dice_after_draft(take dice: Rng, asked: Limit?) -> Rng {
+  _ = mapmaker.neutral_map(edit dice, asked)
   dice
 }
 
-fn computers_map(level: Level, outlook: Outlook, party: Party, take dice: Rng) -> (WardMap, Rng) {
-  map = computer.draw(level, outlook, party, edit dice)
+fn computers_map(
+  level: Level,
+  outlook: Outlook,
+  party: Party,
+  take dice: Rng,
+  asked: Limit?,
+) -> (WardMap, Rng) {
+  map = computer.draw(level, outlook, party, edit dice, asked)
   (map, dice)
 }
 

@@ -13,6 +13,17 @@ pub const rules = """
 
   """
 
+pub fn limit_rules(percent: Int) -> Text {
+  """
+    This duel has a limit. Every ward's households (Homes, on the drawing board)
+    must be within {percent}% of a twelfth of the city's, as people live before the
+    night. Any neighbors may still be paired, and drifting out of range overnight
+    voids nothing. If no map can keep the limit, that election uses the smallest
+    whole percent that a map can keep.
+
+    """
+}
+
 pub const drawing_commands = """
     C b2 b3      give blocks b2 and b3 to ward C
     swap c2 a3   give each of two blocks to the other's ward

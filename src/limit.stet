@@ -2,6 +2,9 @@
 import ./census { Census }
 import ./wards { ward_count }
 
+// The limits that the player may ask for. An election's can be wider.
+pub type Percent = Int where 10 <= it <= 50, "must be a whole percent from 10 to 50"
+
 // Each ward's households have to be within this percent of an equal share, by this census.
 pub data Limit { census: Census, percent: Int }
 

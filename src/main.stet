@@ -4,6 +4,7 @@ import io
 import ./city { Party }
 import ./computer { Level }
 import ./duel { Duel, Role, Setup }
+import ./limit { Percent }
 
 // Wards That Drift Overnight: a boundary duel against the computer.
 data Options {
@@ -11,10 +12,15 @@ data Options {
   level: Level = :normal,  // how well the computer plays
   first: Role = :pair,     // your role in the first election
   seed: Size?,             // play city number N, and not a random one
+  limit: Percent?,         // keep wards within N% of equal, from 10 to 50
 }
 
 Options is cli.Cli {
-  party as "--party", level as "--level", first as "--first", seed as "--seed N"
+  party as "--party",
+  level as "--level",
+  first as "--first",
+  seed as "--seed N",
+  limit as "--limit N"
 }
 
 fn main() -> u8 {
@@ -25,6 +31,7 @@ fn main() -> u8 {
     player: options.party,
     level: options.level,
     first_role: options.first,
+    limit: options.limit,
   }) catch e {
     return io.report(1, "wards: {e}")
   }

@@ -16,6 +16,15 @@ test "a wrong option is refused" with scenarios {
   })
 }
 
+test "a limit is a whole percent from 10 to 50" with scenarios {
+  with_game(() => {
+    refused = run_command("--limit {each("9", "51", "12.5", "-20", "ten", "")}")
+    expect refused.exit_code == 2 and refused.stdout == "" and refused.stderr.contains("--limit")
+    expect run_command("--seed 2 --limit 10").stdout.contains("41 to 49 households (within 10%).")
+    expect run_command("--seed 2 --limit 50").stdout.contains("23 to 67 households (within 50%).")
+  })
+}
+
 test "the options choose the party, the level and the first role" with scenarios {
   with_game(() => {
     opening = run_command("--seed 7 --party wrens --level easy --first draw").stdout

@@ -4,6 +4,7 @@ import ./city { City, Party }
 import ./election { Seat }
 import ./forecast { Forecast, Outlook }
 import ./grid { block_name }
+import ./limit { Limit }
 import ./pairs { Pairs }
 import ./picture { signed }
 import ./trends { Move, Trend }
@@ -31,6 +32,14 @@ pub fn posted_trends(trends: [Trend]) -> Text {
   text
 }
 
+// `asked` is the percent that the player chose.
+pub fn posted_limit(asked: Int, limit: Limit) -> Text {
+  range =
+    "Each ward must have {limit.fewest()} to {limit.most()} households (within {limit.percent}%).\n"
+  if limit.percent == asked { return range }
+  "No map can be drawn within {asked}%, so the limit is wider for this election.\n{range}"
+}
+
 pub fn overnight(moves: [Move]) -> Text {
   var text = "Overnight, the moving vans are out:\n"
   for move in moves {
@@ -56,11 +65,19 @@ fn chance(forecast: Forecast) -> Text {
   if whole_percent == 0 and forecast.nights_won > 0 { "<1%" } else { "{whole_percent}%" }
 }
 
-// The city while its wards are being drawn.
-pub fn ward_board(outlook: Outlook, viewer: Party, layout: Layout) -> Text {
-  var panel: List<Text> = ["Ward Blocks Lead  Morning"]
+// The city while its wards are being drawn. Under a limit, their households take the room that
+// "Ward" had in the heading, as the widest leads only just fit in 80 columns.
+pub fn ward_board(outlook: Outlook, viewer: Party, layout: Layout, limit: Limit?) -> Text {
+  heading = if limit is none { "Ward Blocks" } else { "Blocks Homes" }
+  var panel: List<Text> = ["{heading} Lead  Morning"]
   for ward in all_wards {
-    size = right("{layout.blocks_of(ward).size}", 10)
+    blocks = "{layout.blocks_of(ward).size}"
+    size = if limit is some(rule) {
+      right(blocks, 5) + right("{rule.census.in_ward(layout, ward)}", 6)
+    } else {
+      right(blocks, 10)
+    }
+
     panel.push("{ward_name(ward)}{size}{leads(outlook.forecast(viewer, layout, ward, ward))}")
   }
 

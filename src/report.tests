@@ -66,3 +66,12 @@ test "the verdict says who won, and how" {
   expect verdict(election.count(rungs(), city), :otters)
     == "The Wrens win the duel, 1 seat to 1, by needing fewer votes.\n"
 }
+
+test "the drawing board fits 80 columns under a limit, even with the whole city in one ward" {
+  var city = level_city()
+  for edit votes in city.blocks { votes.wrens += 5 }
+  outlook = Outlook { city, trends: [trend_of(:wrens, 35, 4, 1, 6)] }
+  layout = samples.layout_of("A".repeat(35) + "B")
+  board = ward_board(outlook, :otters, layout, Limit { census: Census(city), percent: 10 })
+  expect board.contains("-181..-176") and board.lines().all(line => line.char_count() <= 80)
+}
