@@ -8,11 +8,12 @@ type Tally = [Int; 2]
 const parties: List<Text> = ["Otters", "Wrens"]
 const ward_letters: List<Text> = ["A", "B", "C", "D", "E", "F", "G", "H", "I", "J", "K", "L"]
 
-pub type Auditor { player: Int, blocks: List<Tally>, districts: List<Tally> }
+pub type Auditor { player: Int, limit: Int?, blocks: List<Tally>, districts: List<Tally> }
 
-pub fn Auditor.new(city: City, player: Party) -> Auditor {
+pub fn Auditor.new(city: City, player: Party, limit: Int?) -> Auditor {
   Auditor {
     player: if player == :otters { 0 } else { 1 },
+    limit,
     blocks: city.blocks.map(votes => [Int(votes.otters), Int(votes.wrens)]),
     districts: [],
   }
@@ -39,7 +40,11 @@ pub fn Auditor.check_election(edit self, board: Str, results: Str) {
   @follow_moves(rows_under("Tonight's trends:", board), rows_under("Overnight,", results))
   expect @read_picture(results) == wards
 
-  rows = rows_under("District  Otters  Wrens  Seat", results)
+  var rows = rows_under("District  Otters  Wrens  Seat", results)
+  if @limit is some(asked) {
+    expect rows.pop() == @check_limit(asked, board, wards, evening)
+  }
+
   names = rows.map(row => row.cut(' ').0)
   expect names.join("").bytes.sorted() == "ABCDEFGHIJKL".bytes
   check_walls(results, wards, names)
@@ -59,6 +64,27 @@ pub fn Auditor.check_election(edit self, board: Str, results: Str) {
   }
 }
 
+// Checks the range that was posted, and that the map kept it. Returns what the results should say
+// about the wards that have left it.
+fn Auditor.check_limit(self, asked: Int, board: Str, wards: Str, evening: [Tally]) -> Text {
+  percent = number(board.cut_text("households (within ").1?.cut('%').0 else "the percent")
+  expect percent >= asked
+  expect board.contains("No map can be drawn within {asked}%") == (percent > asked)
+
+  city = evening.sum(votes => votes.sum())
+  allowed = List
+    .filled_by(city, size => size)
+    .filter(size => city * (100 - percent) <= 1200 * size <= city * (100 + percent))
+  expect board.contains("must have {allowed[0]} to {allowed[allowed.size - 1]} households")
+  expect ward_letters.all(ward => allowed.has(tally(evening, wards, ward).sum()))
+
+  outside = ward_letters
+    .filter(ward => not allowed.has(tally(@blocks, wards, ward).sum()))
+    .map(ward => "{ward} {tally(@blocks, wards, ward).sum()}")
+  if outside.is_empty() { return "Every ward is still within the limit." }
+  "Outside the limit by morning: {outside.join(", ")}."
+}
+
 // `board` shows the same map, either before the night or with the morning's results.
 pub fn Auditor.check_census(self, census: Str, board: Str) {
   wards = @read_picture(board)
@@ -73,7 +99,7 @@ pub fn Auditor.check_census(self, census: Str, board: Str) {
   expect panel_rows(census).map(words => words.join(" ")) == totals
 
   districts = if board.contains("District  Otters") {
-    rows_under("District  Otters", board).map(row => "{row[..2]}")
+    rows_under("District  Otters", board)[..6].map(row => "{row[..2]}")
   } else {
     panel_rows(board).map(words => words[0]).filter(name => name.size == 2)
   }
@@ -140,8 +166,11 @@ fn Auditor.check_panel(self, board: Str, wards: Str, evening: [Tally]) {
     name = words[0]
     named.add(name)
 
-    // Only the drawing panel has a column for the ward's size.
-    [today, range, ..] = words[if name.size == 1 { 2 } else { 1 }..] else panic("too few columns")
+    // Only the drawing panel has a column for the ward's size, and under a limit, its households.
+    has_households = name.size == 1 and @limit is not none
+    if has_households { expect number(words[2]) == tally(evening, wards, name).sum() }
+    skipped = if has_households { 3 } else if name.size == 1 { 2 } else { 1 }
+    [today, range, ..] = words[skipped..] else panic("too few columns")
     (lowest, highest) = range.cut_text("..")
     expect number(today) == lead(tally(evening, wards, name), @player)
     expect number(lowest)

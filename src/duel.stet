@@ -245,7 +245,8 @@ fn Duel.hold_election(edit self, districts: Districts) -> Text {
 
   var text = "{report.overnight(moves)}\n"
   text += picture.draw(@outlook, @setup.player, districts.map.layout, districts.pairs, [])
-  text += "\n{report.returns(seats, evening)}\n{report.seats_and_votes(seats)}\n"
+  text += "\n{report.returns(seats, evening)}{report.drift(districts.map, @outlook.city)}"
+  text += "\n{report.seats_and_votes(seats)}\n"
 
   // These two steps make the proof much quicker.
   prove text.contains(report.returns(seats, evening))

@@ -70,7 +70,7 @@ test "the votes are counted after the move, and the second election starts from 
 // Plays both elections, and returns all that was printed about their results.
 fn play_audited(setup: Setup) -> Text {
   var duel = Duel(setup), printed = ""
-  var auditor = Auditor(duel.outlook.city, setup.player)
+  var auditor = Auditor(duel.outlook.city, setup.player, setup.limit)
   auditor.check_opening(duel.opening())
   for _ in 0..2 {
     if duel.phase is :interval(_, _) { _ = duel.respond("") }
@@ -522,4 +522,32 @@ test "under a limit, the computer starts from the draft that the player would be
 
   expect mapmaker.secured_lead(drawing.outlook, :wrens, computers.map)
     > mapmaker.secured_lead(drawing.outlook, :wrens, clerks.finish())
+}
+
+test "under a limit, the maps and the printed results agree with a recount" (
+  seed: Size,
+  first_role: Role,
+  limit: Percent,
+) {
+  printed = play_audited(Setup { seed, player: :otters, level: :normal, first_role, limit })
+  expect printed.lines().all(line => line.char_count() <= 80)
+}
+
+test "the recount covers widened limits, and every level" {
+  (seed, level) = each((2, Level.easy), (5, Level.normal), (270, Level.hard))
+  _ = play_audited(Setup { seed, player: :wrens, level, first_role: each(Role.all), limit: 10 })
+}
+
+test "wards that drift out of range are named under the districts, and void nothing" {
+  (limit, line) = each(
+    (10, "Outside the limit by morning: G 52, H 50, I 35, K 50, L 32.\n"),
+    (20, "Outside the limit by morning: I 35, L 32.\n"),
+    (50, "Every ward is still within the limit.\n"),
+  )
+  var duel = limited_duel(2, :draw, limit), unlimited = new_duel(2, :draw, :normal)
+  _ = duel.respond(strips)
+  results = duel.respond("done")
+  expect results.contains("KL            54     28  Otters\n{line}\n")
+  expect results.replace(line, "") == play_turn(edit unlimited)
+  expect Party.all.all(party => election.seats_won(duel.seats, party) == 3)
 }

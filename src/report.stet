@@ -8,6 +8,7 @@ import ./limit { Limit }
 import ./pairs { Pairs }
 import ./picture { signed }
 import ./trends { Move, Trend }
+import ./ward_map { WardMap }
 import ./wards { Layout, Ward, all_wards, ward_name }
 
 pub fn pair_name(one: Ward, other: Ward) -> Text { "{ward_name(one)}{ward_name(other)}" }
@@ -142,6 +143,19 @@ pub fn returns(seats: [Seat], evening: [Seat]) -> Text {
   }
 
   text
+}
+
+// Names the wards that have drifted out of the range that the map kept. It's empty with no limit.
+pub fn drift(map: WardMap, morning: City) -> Text {
+  limit = map.limit else return ""
+  census = Census(morning)
+  outside = all_wards.filter_map(ward => {
+    households = census.in_ward(map.layout, ward)
+    if limit.allows(households) { none } else { "{ward_name(ward)} {households}" }
+  })
+
+  if outside.is_empty() { return "Every ward is still within the limit.\n" }
+  "Outside the limit by morning: {outside.join(", ")}.\n"
 }
 
 pub fn seats_and_votes(seats: [Seat]) -> Text {
