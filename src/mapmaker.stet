@@ -88,12 +88,30 @@ fn all_changes(limit: Limit?) -> List<Change> {
 
   var changes = List<Change>()
   for block in 0..block_count {
-    for ward in 0..ward_count { changes.push(:assign(block, ward)) }
+    for ward in 0..ward_count {
+      invariant every change: Change {
+        changes.has(change)
+          == (change is :assign(b, w) and (b < block or (b == block and w < ward)))
+      }
+
+      changes.push(:assign(block, ward))
+    }
   }
 
   if limit is none { return changes }
   for one in 0..block_count {
-    for other in one + 1..block_count { changes.push(:swap(one, other)) }
+    for other in one + 1..block_count {
+      invariant every change: Change {
+        changes.has(change)
+          == if change is :swap(a, b) {
+            a < b and (a < one or (a == one and b < other))
+          } else {
+            true
+          }
+      }
+
+      changes.push(:swap(one, other))
+    }
   }
 
   changes
