@@ -33,6 +33,9 @@ pub fn Census.in_ward(self, layout: Layout, ward: Ward) -> Int {
 }
 
 pub fn Census.in_region(self, region: Region) -> Int {
+  claim result
+    == range_list(0, block_count).sum(block => if region[block] { @households[block] } else { 0 })
+
   var total = 0
   for block in 0..block_count {
     if region[block] { total += @households[block] }
