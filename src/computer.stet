@@ -24,6 +24,8 @@ pub fn draw(
   edit rng: Rng,
   asked: Limit? = none,
 ) -> WardMap {
+  claim mapmaker.has_limit_asked(result, asked)
+
   // It improves on the clerk's draft, though the easy level judges maps as if nobody would move.
   claim mapmaker.improves_on(
     if level == :easy { Outlook { city: outlook.city, trends: [] } } else { outlook },

@@ -17,6 +17,7 @@ import ./pairing_turn { PairingTurn }
 import ./pairs { Pairs }
 import ./picture
 import ./report
+import ./surveyor
 import ./trends { Move, Trend }
 import ./ward_map { Districts, WardMap }
 
@@ -46,6 +47,10 @@ pub type Duel {
 
   // Whoever has more voters has had more votes.
   claim has_same_leader(@seats, @outlook.city)
+
+  // Whoever draws is held to this election's limit.
+  claim if @phase is :drawing(turn) { is_in_force(turn.limit, @setup, @outlook.city) }
+  claim if @phase is :pairing(turn) { is_in_force(turn.map.limit, @setup, @outlook.city) }
 
 pub fn Duel.new(setup: Setup) -> Duel {
   claim begins_duel(result, setup)
@@ -223,17 +228,22 @@ fn Duel.obey(edit self, order: Command) -> Text {
 }
 
 fn Duel.answer_map(edit self, map: WardMap) -> Text {
+  proved require is_in_force(map.limit, @setup, @outlook.city)
+
   districts = computer.pair(@setup.level, @outlook, @rival(), map)
   review = coach.review_map(@outlook, @setup.player, districts)
   review + "\n" + @hold_election(districts)
 }
 
 fn Duel.answer_pairing(edit self, districts: Districts) -> Text {
+  proved require is_in_force(districts.map.limit, @setup, @outlook.city)
+
   review = coach.review_pairing(@outlook, @setup.player, @setup.level, districts)
   review + "\n" + @hold_election(districts)
 }
 
 fn Duel.hold_election(edit self, districts: Districts) -> Text {
+  proved require is_in_force(districts.map.limit, @setup, @outlook.city)
   claim @setup == old @setup and holds_election(old self, districts, self)
   claim @seats.size > old @seats.size
   claim reports_election(old self, districts, self, result)

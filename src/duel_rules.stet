@@ -15,9 +15,22 @@ spec fn stands_still(before: Duel, after: Duel) -> Bool {
     }
 }
 
-// Households have moved as the trends said, and then these districts have voted.
+// The limit for an election in this city, as people live before the night. It's the percent that
+// the player chose, or else the smallest at which a lawful map exists. If they chose none, there's
+// none.
+spec fn is_in_force(limit: Limit?, setup: Setup, city: City) -> Bool {
+  percent = setup.limit else return limit is none
+  limit is some(rule)
+    and rule.census.counts(city)
+    and surveyor.is_widened_as_needed(rule, Limit { census: rule.census, percent })
+}
+
+// The map was lawful under the limit in force. Households have moved as the trends said, and then
+// these districts have voted.
 spec fn holds_election(before: Duel, districts: Districts, after: Duel) -> Bool {
-  trends.could_wake_as(before.outlook.city, before.outlook.trends, after.outlook.city)
+  is_in_force(districts.map.limit, before.setup, before.outlook.city)
+    and ward_map.is_lawful_map(districts.map.layout, districts.map.limit)
+    and trends.could_wake_as(before.outlook.city, before.outlook.trends, after.outlook.city)
     and after.outlook.city.has_same_voters(before.outlook.city)
     and rolls_night(before, after)
     and after.seats == before.seats + election.count(districts, after.outlook.city)
@@ -97,13 +110,19 @@ spec fn posts_trends(duel: Duel, city_dice: Rng) -> Bool {
   duel.outlook.trends == posted and identical(duel.city_dice, dice)
 }
 
-// The player has this role. If the computer drew the map, it went by nothing but its level, these
-// dice, and the city and trends that the player is shown. Nothing else has touched those dice.
+// The player has this role. A draft from the clerk is lawful, and goes by nothing but these dice,
+// the limit and its census. If the computer drew the map, it also went by its level, and the city
+// and trends that the player is shown. Nothing else has touched those dice.
 spec fn begins_election(duel: Duel, role: Role, map_dice: Rng) -> Bool {
   asked = duel.setup.limit_for(duel.outlook.city)
   match role {
-    :draw =>
-      duel.phase is :drawing(_) and identical(duel.map_dice, dice_after_draft(map_dice, asked))
+    :draw => {
+      (draft, dice) = clerks_draft(map_dice, asked)
+      duel.phase is :drawing(turn)
+        and turn.draft == draft.layout
+        and can_hand_in(duel)
+        and identical(duel.map_dice, dice)
+    }
     :pair => {
       (map, dice) =
         computers_map(duel.setup.level, duel.outlook, duel.setup.player.rival(), map_dice, asked)
@@ -138,9 +157,9 @@ fn rolled_moves(posted: [Trend], take dice: Rng) -> (List<Move>, Rng) {
   (moves, dice)
 }
 
-fn dice_after_draft(take dice: Rng, asked: Limit?) -> Rng {
-  _ = mapmaker.neutral_map(edit dice, asked)
-  dice
+fn clerks_draft(take dice: Rng, asked: Limit?) -> (WardMap, Rng) {
+  draft = mapmaker.neutral_map(edit dice, asked)
+  (draft, dice)
 }
 
 fn computers_map(

@@ -14,11 +14,24 @@ import ./wards { Layout, Ward, ward_count }
 // as well as each other in trials.
 const first_temperature = 0.3
 
+// There's a limit just if one was asked for, and it's no wider than a lawful map needs.
+pub spec fn has_limit_asked(map: WardMap, asked: Limit?) -> Bool {
+  if asked is some(wanted) {
+    map.limit is some(limit) and surveyor.is_widened_as_needed(limit, wanted)
+  } else {
+    map.limit is none
+  }
+}
+
 // Returns a random map, which takes no notice of the parties or the trends. It keeps the limit
 // that's asked for, widened if it has to be.
 pub fn neutral_map(edit rng: Rng, asked: Limit? = none) -> WardMap {
+  claim has_limit_asked(result, asked)
+
   var map = if asked is some(limit) { surveyor.tightest_map(limit) } else { strips() }
   for _ in 0..1500 {
+    invariant has_limit_asked(map, asked)
+
     if nearby_map(map, edit rng) is some(next) { map = next }
   }
 
@@ -186,12 +199,14 @@ pub fn improve(
   edit rng: Rng,
 ) -> WardMap {
   claim improves_on(outlook, mapmaker, start, result)
+  claim result.limit == start.limit
 
   var current = start, current_lead = secured_lead(outlook, mapmaker, start)
   var best = start, best_lead = current_lead
   for step in 0..steps {
     invariant identical(best_lead, secured_lead(outlook, mapmaker, best))
     invariant best == start or is_better(outlook, mapmaker, best, start)
+    invariant current.limit == start.limit and best.limit == start.limit
 
     candidate = nearby_map(current, edit rng) else continue
     lead = secured_lead(outlook, mapmaker, candidate)
