@@ -24,14 +24,6 @@ pub fn all_shapes() -> List<Region> {
     }
 
     start = adding([false; block_count], block)
-    prove every layout: Layout {
-      every ward: Ward {
-        if has_lawful_shape(layout, ward) and layout.ward_of[block] == ward {
-          grows_into(start, layout, ward)
-        }
-      }
-    }
-
     add_larger(edit shapes, start)
   }
 
@@ -61,6 +53,8 @@ proof fn has_room_to_grow(region: Region, layout: Layout, ward: Ward) {
   }
 
   has_fewer_blocks(region, layout, ward, block_count)
+
+  // Otherwise the region's edge would cut the ward in two.
   prove not cuts_in_two(layout, ward, region)
 }
 
@@ -106,10 +100,6 @@ fn add_larger(edit shapes: Set<Region>, region: Region) {
 
   if region.count(is_in => is_in) >= most_blocks { return }
   for block in 0..block_count {
-    invariant every shape: Region {
-      if (old shapes).has(shape) { shapes.has(shape) }
-    }
-
     invariant every layout: Layout {
       every ward: Ward {
         every next: Block {
@@ -126,14 +116,6 @@ fn add_larger(edit shapes: Set<Region>, region: Region) {
 
     if region[block] or not is_beside(block, region) { continue }
     larger = adding(region, block)
-    prove every layout: Layout {
-      every ward: Ward {
-        if grows_into(region, layout, ward) and layout.ward_of[block] == ward {
-          larger == layout.region_of(ward) or grows_into(larger, layout, ward)
-        }
-      }
-    }
-
     shapes.add(larger)
     add_larger(edit shapes, larger)
   }

@@ -28,8 +28,6 @@ pub fn tightest_map(asked: Limit) -> WardMap {
 
   var limit = asked
   loop {
-    invariant is_widened_as_needed(limit, asked)
-
     if find_map(limit) is some(map) { return map }
     limit.percent += 1
   }

@@ -48,18 +48,6 @@ proof fn dead_ends_are_hopeless(sketch: Layout, ward: Ward, rest: Region, limit:
   require is_sketch(sketch, ward, rest)
   claim if is_dead_end(rest, ward, limit) { is_hopeless(sketch, ward, limit) }
   claim if not rest.has(true) { is_dead_end(rest, ward, limit) }
-
-  prove every layout: Layout {
-    if is_lawful_map(layout, limit) and completes(layout, sketch, ward) {
-      has_lawful_wards(layout, limit) and divides(layout, rest, ward)
-    }
-  }
-
-  prove every layout: Layout {
-    if has_lawful_wards(layout, limit) and divides(layout, rest, ward) { rest.has(true) }
-  } by {
-    prove has_lawful_shape(layout, ward)
-  }
 }
 
 proof fn last_ward_has_the_rest(sketch: Layout, rest: Region, listed: [Region], limit: Limit) {
@@ -69,10 +57,6 @@ proof fn last_ward_has_the_rest(sketch: Layout, rest: Region, listed: [Region], 
 
   prove every layout: Layout {
     if divides(layout, rest, ward_count - 1) { layout.region_of(ward_count - 1) == rest }
-  }
-
-  prove every layout: Layout {
-    if completes(layout, sketch, ward_count - 1) { layout == sketch }
   }
 }
 
@@ -114,11 +98,6 @@ proof fn same_ward(a: Layout, in_a: Ward, b: Layout, in_b: Ward, limit: Limit) {
   claim has_lawful_shape(b, in_b) and is_in_range(b, in_b, limit)
 
   same_size(a, in_a, b, in_b, block_count)
-  prove every region: Region {
-    if cuts_in_two(b, in_b, region) { cuts_in_two(a, in_a, region) }
-  }
-
-  prove limit.census.population(a, in_a) == limit.census.population(b, in_b)
 }
 
 proof fn exchange_keeps_wards(before: Layout, one: Ward, other: Ward, after: Layout, limit: Limit) {
@@ -148,17 +127,12 @@ proof fn exchange_keeps_pairing(
     pairs.joining(one, pairs.partner[other]).joining(other, pairs.partner[one])
   }
 
-  prove every ward: Ward { pairs.partner[ward] != ward }
+  // It's the same pairing, with the two letters exchanged.
   prove every ward: Ward {
     renamed.partner[ward] == exchanged(pairs.partner[exchanged(ward, one, other)], one, other)
   }
 
-  prove every ward: Ward { are_neighbors(after, ward, renamed.partner[ward]) } by {
-    was = exchanged(ward, one, other)
-    prove are_neighbors(before, was, pairs.partner[was])
-  }
-
-  prove is_pairing(after, renamed)
+  prove every ward: Ward { are_neighbors(after, ward, renamed.partner[ward]) }
 }
 
 // `fitting` has each listed shape that has block `first`, and lies in the sketch's unfinished ward.
