@@ -2,16 +2,17 @@
 
 A boundary duel against the computer, for students of voting systems. You lead the Otters or the
 Wrens in a city of 6 by 6 blocks. One side draws 12 wards of 2 to 4 blocks, and the other pairs
-neighboring wards to make 6 districts, which can differ widely in voters. Overnight some households
-move, along trends that both sides were shown. The votes are counted and set beside the seats, and
-then the roles reverse. More seats over the two elections win. Level seats go to the party with
-fewer voters, and the opening says which that is, or that the duel would be drawn.
+neighboring wards to make 6 districts, which can differ widely in voters unless you set a limit.
+Overnight some households move, along trends that both sides were shown. The votes are counted and
+set beside the seats, and then the roles reverse. More seats over the two elections win. Level seats
+go to the party with fewer voters, and the opening says which that is, or that the duel would be
+drawn.
 
 ## Playing
 
     stet build
     tmp/main
-    tmp/main --seed 2 --first draw --party wrens --level hard
+    tmp/main --seed 2 --first draw --party wrens --level hard --limit 20
 
 The levels are `easy`, `normal` and `hard`. The same seed gives the same city and the same nights,
 so a class can share a city, and you can replay a duel from the other side. The opening shows the
@@ -38,11 +39,33 @@ you pair, it tells you which pairing it expected. The easy level ignores the tre
 In the results, *proportional* is the number of seats that a party's share of the votes would earn.
 A vote is *wasted* if its party didn't win that seat, or already had just over half of the votes.
 
+## Equal wards
+
+`--limit N` takes a whole percent from 10 to 50. Every ward's households must then be within N% of a
+twelfth of the city's, ends included, as people live before that election's night. The briefing and
+`show` give the range, and the drawing board gives each ward's households under *Homes*. The limit
+is on wards, so any neighbors may still be paired. A seed gives the same city, trends and nights at
+any limit, or none.
+
+If no lawful map exists at N, that election uses the smallest whole percent at which one does, and
+says so. At 10%, that happens in about two second elections in five. Each election starts from N.
+
+The clerk's draft keeps the limit, and so do the computer's maps. A single block can seldom move
+lawfully, so hints suggest swaps too, and the computer tries every swap before it settles for the
+draft. Drifting out of range overnight voids nothing, and the results name the wards that did.
+
 ## What's proved
 
 - A map is accepted exactly when every block is in one ward, every ward is 2 to 4 blocks in one
-  piece, and the wards can all be paired with neighbors. Votes can be counted only on such a map,
-  with each ward paired to one neighbor, whether you or the computer drew it.
+  piece and in range if there's a limit, and the wards can all be paired with neighbors. Votes can
+  be counted only on such a map, with each ward paired to one neighbor, whether you or the computer
+  drew it.
+- Under a limit, every election is held on a map whose wards were all in range before that night,
+  whoever drew it. The percent is the smallest whole one, from your choice upward, at which a lawful
+  map exists. If you chose no limit, none applies.
+- Each turn at drawing begins with a lawful draft from the clerk, which depends only on the limit,
+  each block's number of households and dice that the seed sets. That the search for a lawful map
+  comes to an end, and soon, is only tested. So are the range and the households that are printed.
 - Moving never adds or loses a voter of either party. Each trend moves a number of households in its
   posted range, from its one block to its other, and nobody else moves. The trends never ask for
   more households than a block has, so the move can always be made.
@@ -56,23 +79,24 @@ A vote is *wasted* if its party didn't win that seat, or already had just over h
 - The duel keeps its order, whatever is typed. Each election is held after the move, on the map and
   pairs that were handed in. The second starts from where people moved to, with the roles reversed.
   Only that election or `quit` ends the duel. `done` never refuses a lawful map or pairing, and a
-  refused line changes nothing. Nor does asking for advice or help. Reading a line as a command is
-  only tested.
+  refused line changes nothing. Nor does asking for advice, help or a census. Reading a line as a
+  command is only tested.
 - The answer to `done` includes the tables for the morning's count, and after the second election it
   ends with the table and the verdict for both. That those show the right numbers and name the right
   winner is only tested, and so is printing the answer.
 - The computer knows no more about the night than the posted trends say. Its pairing depends only on
   its party and level, your map, the evening's city and the trends. Its map depends only on its
-  party and level, that city, those trends and dice of its own, which the seed also sets. Neither
-  depends on the dice that decide the night. That the screen shows you the same leads and trends is
-  only tested.
+  party and level, the limit, that city, those trends and dice of its own, which the seed also sets.
+  Neither depends on the dice that decide the night. That the screen shows you the same leads and
+  trends is only tested.
 - The computer overlooks no lawful pairing of your map: it picks one whose districts' forecasts add
   up to the most. At the easy level, those forecasts leave out the trends. That the forecasts are
   right is only tested.
 - At every level, the computer hands in a map that it scores above the clerk's draft, or else that
-  draft itself, if no lawful change of one block scores higher. The easy level's scores leave out
-  the trends. That a score is the expected lead in seats against the best pairing is only tested,
-  and so is that putting the wards' letters in order afterward doesn't change it.
+  draft itself, if no lawful change of one block scores higher, nor under a limit any swap of two.
+  The easy level's scores leave out the trends. That a score is the expected lead in seats against
+  the best pairing is only tested, and so is that putting the wards' letters in order afterward
+  doesn't change it.
 
 Apart from making the move, nothing is proved never to crash or hang. Indexes and sums are checked
 at run time, and the rules above hold for every step that finishes.
@@ -81,10 +105,12 @@ at run time, and the rules above hold for every step that finishes.
 
 - The forecasts, which are compared with an election after every possible night.
 - All that's printed. A test reads the boards, the moves and the tables of whole duels, and counts
-  the votes again with code of its own.
+  the votes and the households again with code of its own.
 - That hints, `test` and `options` give good advice, and the same advice however the night will go.
 - That each number in a trend's range is equally likely, and that each party has two trends.
 - That neither party is better to lead. Thousands of cities and their trends are compared with their
   mirror images, in which the parties have swapped places, and the computer plays both alike.
-- That each level draws better maps than the last.
+- That each level draws better maps than the last, with or without a limit. slow/levels.sh compares
+  them over 200 cities at 20%, and is run by hand.
+- That no answer takes over two seconds.
 - Reading the options and the commands, changing a draft or a pairing, and `undo`.
