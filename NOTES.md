@@ -1,7 +1,10 @@
 # Notes
 
 ## Open questions
-None.
+- With `--inherit` and `--limit`, what should happen when the night leaves the first map out of the
+  second election's range? The ticket lets an inherited map be handed in as it is, and rule 11
+  forbids that. The rule is kept, so whoever inherits such a map has to mend it first, as described
+  below. The alternatives were to excuse it from the limit, or to go back to the clerk's draft.
 
 ## Rules that always hold
 1. Every block belongs to exactly one ward, and every ward is in one piece.
@@ -35,9 +38,20 @@ None.
 - Drifting out of range voids nothing. Each election's results name the wards that are outside that
   election's range by morning.
 - The clerk's draft keeps the limit. It goes by the number of households, never by party or trends.
-- Under a limit, a hint is the best change of one block or swap of two. Of equally good ones, a
-  single block comes before a swap, and then the first in reading order. With no limit, neither the
-  hints nor the computer try swaps.
+- With `--inherit`, the second election's draft is the map that has just voted, without its pairs.
+  The player gets it with its letters unchanged and nothing to undo. In the first election, only the
+  rules' explanation differs.
+- An inherited map is held to the second election's limit, which is the same as without `--inherit`.
+  If it's out of range, the briefing says so, in either role.
+- The player still gets an out-of-range map as it was, and `done` and `test` refuse it. In that turn,
+  if a draft's only faults are its households, `hint` gives the nearest lawful map, as a `map` line.
+- The computer's starting draft is the nearest lawful map to the one that it inherits, which is that
+  map itself if it's in range. So it may hand in a worse map than one that it couldn't lawfully keep.
+- The nearest lawful map gives the fewest blocks to other wards. Like the clerk's draft, it's chosen
+  by the number of households, never by party or trends.
+- Otherwise under a limit, a hint is the best change of one block or swap of two. Of equally good
+  ones, a single block comes before a swap, and then the first in reading order. With no limit,
+  neither the hints nor the computer try swaps.
 - `swap` takes any two blocks, touching or not. If they're in one ward, or are the same block, it
   changes nothing and leaves nothing to undo.
 - Between the elections, `census` shows the morning's households on the map that has just voted.
@@ -57,9 +71,10 @@ None.
 - Hints are free and unlimited. They use only the city and the posted trends, as the computer does.
 - The best pairing is the one with the largest expected lead in seats, so it may prefer a vacant
   seat to a lost one.
-- At every level the computer starts from the clerk's draft. A better map is one with a larger
-  expected lead in seats against the best pairing, and the easy level judges that as if nobody would
-  move. Easy stays clearly weaker than normal, and normal than hard, with or without a limit.
+- At every level the computer starts from the clerk's draft, unless it inherits a map. A better map
+  is one with a larger expected lead in seats against the best pairing, and the easy level judges
+  that as if nobody would move. Easy stays clearly weaker than normal, and normal than hard, with or
+  without a limit.
 - Expected seats are shown to two places but compared exactly, so a better pairing or a hint may
   show the same numbers as what you have.
 - A chance of winning is rounded down, so 100% is certain. A small one is shown as <1%, and not 0%.
