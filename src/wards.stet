@@ -53,6 +53,11 @@ pub fn Layout.swapping(self, one: Block, other: Block) -> Layout {
   Layout { ward_of }
 }
 
+// How many blocks have another letter in the other layout.
+pub fn Layout.moves_to(self, other: Layout) -> Int {
+  grid.all_blocks.count(block => @ward_of[block] != other.ward_of[block])
+}
+
 // Says of each block whether it's in some part of the city.
 pub type Region = [Bool; block_count]
 

@@ -1,0 +1,126 @@
+// Mending a map whose wards have drifted out of range, by moving as few blocks as will do it. Like
+// the clerk, it goes by the number of households, and never by party or trends.
+import ./grid { block_count }
+import ./limit { Limit }
+import ./shapes
+import ./ward_map { WardMap, is_lawful_map }
+import ./wards { Layout, Region, Ward, all_wards, ward_count }
+
+// Returns the lawful map that gives the fewest blocks to other wards. Some map has to keep the
+// limit, as one does in every election.
+pub fn nearest_map(layout: Layout, limit: Limit?) -> WardMap {
+  claim result.limit == limit
+  claim if is_lawful_map(layout, limit) { result.layout == layout }
+
+  WardMap.accept(layout, limit) catch _ {
+    var search = Search(layout, limit)
+    for moves in 1..=block_count {
+      if search.divide(whole_city, moves) is :found(map) { return map }
+    }
+
+    panic("some map keeps the limit")
+  }
+}
+
+// A set of blocks, with a bit for each.
+type Blocks = u64
+
+fn blocks_in(region: Region) -> Blocks {
+  var blocks: Blocks = 0
+  for block, is_in in region {
+    if is_in { blocks |= u64(1) << block }
+  }
+
+  blocks
+}
+
+// The blocks that have no new ward yet, and the number of wards still to be made of them. A block
+// may stay under its old letter until another of the new wards takes that.
+data Rest { blocks: Blocks, may_stay: Blocks, wards: Int }
+
+const all_blocks: Blocks = (u64(1) << block_count) - 1
+const whole_city = Rest { blocks: all_blocks, may_stay: all_blocks, wards: ward_count }
+
+// It takes the letter of an old ward that it overlaps, or if that's none, one that's left over.
+data NewWard { blocks: Blocks, letter: Ward? }
+
+type Search {
+  limit: Limit?,
+  old_wards: List<Blocks>,
+  choices: List<List<NewWard>>,  // those in range, under their first block
+  made: List<NewWard>,
+  dead_ends: Map<Rest, Int>,  // with the most moves that weren't enough
+}
+
+type Outcome = found(WardMap) | no_room | unpairable
+
+fn Search.new(layout: Layout, limit: Limit?) -> Search {
+  old_wards = all_wards.map(ward => blocks_in(layout.region_of(ward)))
+  var choices = List.filled(block_count, List<NewWard>())
+  for shape in shapes.all_shapes() {
+    if limit is some(rule) and not rule.allows(rule.census.in_region(shape)) { continue }
+    blocks = blocks_in(shape)
+    edit here = choices[blocks.trailing_zeros()]
+    for letter in all_wards {
+      if blocks & old_wards[letter] != 0 { here.push(NewWard { blocks, letter }) }
+    }
+
+    here.push(NewWard { blocks, letter: none })
+  }
+
+  Search { limit, old_wards, choices, made: [], dead_ends: Map() }
+}
+
+// Tries each ward that the first of the remaining blocks could be in. A block counts as a move as
+// soon as it can't stay, and there may be this many more.
+fn Search.divide(edit self, rest: Rest, moves: Int) -> Outcome {
+  if rest.blocks == 0 and rest.wards == 0 {
+    return :found(WardMap.accept(lettered(@made), @limit) catch _ { return :unpairable })
+  }
+
+  if rest.blocks == 0 or rest.wards == 0 { return :no_room }
+  if @dead_ends.get(rest) is some(tried) and moves <= tried { return :no_room }
+
+  var outcome = Outcome.no_room
+  first = rest.blocks.trailing_zeros()
+  for ward in @choices[first].filter(each => each.blocks & ~rest.blocks == 0) {
+    old_blocks = if ward.letter is some(letter) { @old_wards[letter] } else { 0 }
+    if ward.letter is not none and ward.blocks & old_blocks & rest.may_stay == 0 { continue }
+
+    // The blocks that join this letter move, and so do those that leave it.
+    moved = ((ward.blocks ^ old_blocks) & rest.may_stay).count_ones()
+    if moved > moves { continue }
+
+    next = Rest {
+      blocks: rest.blocks & ~ward.blocks,
+      may_stay: rest.may_stay & ~(ward.blocks | old_blocks),
+      wards: rest.wards - 1,
+    }
+
+    @made.push(ward)
+    match @divide(next, moves - moved) {
+      :found(map) => return :found(map)
+      :unpairable => outcome = :unpairable
+      :no_room => {}
+    }
+
+    _ = @made.pop()
+  }
+
+  // Pairing depends on the earlier wards too, so only a lack of room rules the rest out for good.
+  if outcome is :no_room { @dead_ends[rest] = moves }
+  outcome
+}
+
+fn lettered(made: [NewWard]) -> Layout {
+  var spare = all_wards.filter(letter => not made.any(ward => ward.letter == letter))
+  var layout = Layout { ward_of: [0; block_count] }
+  for ward in made {
+    letter = ward.letter else spare.pop() else panic("there's a letter for each ward")
+    for block in 0..block_count {
+      if (ward.blocks >> block) & 1 == 1 { layout.ward_of[block] = letter }
+    }
+  }
+
+  layout
+}
