@@ -6,6 +6,7 @@ import ./limit { Limit }
 import ./mapmaker
 import ./strategy
 import ./ward_map { Districts, WardMap }
+import ./wards { Layout }
 
 pub table Level | search_steps: Size | reads_trends: Bool {
   easy          | 60                 | false
@@ -23,18 +24,29 @@ pub fn draw(
   party: Party,
   edit rng: Rng,
   asked: Limit? = none,
+  inherited: Layout? = none,
 ) -> WardMap {
   claim mapmaker.has_limit_asked(result, asked)
 
-  // It improves on the clerk's draft, though the easy level judges maps as if nobody would move.
+  // It improves on the map that it inherits, or else on the clerk's draft, though the easy level
+  // judges maps as if nobody would move.
   claim mapmaker.improves_on(
     if level == :easy { Outlook { city: outlook.city, trends: [] } } else { outlook },
     party,
-    clerks_draft(old rng, asked),
+    if inherited is some(layout) {
+      mapmaker.mended_map(layout, asked)
+    } else {
+      clerks_draft(old rng, asked)
+    },
     result,
   )
 
-  start = mapmaker.neutral_map(edit rng, asked)
+  start = if inherited is some(layout) {
+    mapmaker.mended_map(layout, asked)
+  } else {
+    mapmaker.neutral_map(edit rng, asked)
+  }
+
   mapmaker.improve(level.view_of(outlook), party, start, level.search_steps, edit rng)
 }
 

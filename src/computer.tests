@@ -126,3 +126,29 @@ test "the computer draws and pairs the same for either party" (seed: Int, is_eas
   expect draw(level, mirror, :wrens, edit same_dice).layout == map.layout
   expect pair(level, mirror, :otters, map).pairs == pair(level, outlook, :wrens, map).pairs
 }
+
+// A short search from the clerk's draft seldom catches up with a long one.
+test "the computer keeps the gains of a map that it inherits" {
+  set_time_limit(120s)
+  level = each(Level.easy, Level.normal)
+  seed = each(0..3)
+  outlook = level.view_of(outlook_of(seed))
+  var rng = random.new(seed)
+  earlier = mapmaker.improve(outlook, :wrens, mapmaker.neutral_map(edit rng), 3000, edit rng)
+  map = draw(level, outlook_of(seed), :wrens, edit rng, inherited: earlier.layout)
+  expect mapmaker.secured_lead(outlook, :wrens, map)
+    >= mapmaker.secured_lead(outlook, :wrens, earlier)
+}
+
+test "the computer mends an inherited map, and gets no wider a limit than the clerk would" (
+  seed: Int,
+) {
+  outlook = outlook_of(seed)
+  var rng = random.new(seed)
+  asked = Limit { census: Census(outlook.city), percent: each(10, 30) }
+  inherited = mapmaker.neutral_map(edit rng).layout
+  map = draw(:normal, outlook, :wrens, edit rng, asked, inherited)
+  expect map.limit == clerks_draft(rng, asked).limit
+  expect mapmaker.secured_lead(outlook, :wrens, map)
+    >= mapmaker.secured_lead(outlook, :wrens, mapmaker.mended_map(inherited, asked))
+}

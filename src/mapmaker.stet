@@ -5,6 +5,7 @@ import ./city { Party }
 import ./forecast { Outlook }
 import ./grid { Block, block_count }
 import ./limit { Limit }
+import ./mender
 import ./strategy { Worth }
 import ./surveyor
 import ./ward_map { WardMap, is_lawful_map }
@@ -36,6 +37,16 @@ pub fn neutral_map(edit rng: Rng, asked: Limit? = none) -> WardMap {
   }
 
   relettered(map)
+}
+
+// Returns an earlier election's map, mended if it's out of range now. The limit is widened only as
+// it would be for a new map, and never to spare this one.
+pub fn mended_map(inherited: Layout, asked: Limit?) -> WardMap {
+  claim has_limit_asked(result, asked)
+  claim if is_lawful_map(inherited, result.limit) { result.layout == inherited }
+
+  limit = if asked is some(wanted) { surveyor.tightest_map(wanted).limit } else { none }
+  mender.nearest_map(inherited, limit)
 }
 
 fn strips() -> WardMap {
