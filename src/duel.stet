@@ -20,10 +20,18 @@ import ./report
 import ./surveyor
 import ./trends { Move, Trend }
 import ./ward_map { Districts, WardMap }
+import ./wards { Layout }
 
 pub type Role = draw | pair
 
-pub data Setup { seed: Size, player: Party, level: Level, first_role: Role, limit: Percent? = none }
+pub data Setup {
+  seed: Size,
+  player: Party,
+  level: Level,
+  first_role: Role,
+  limit: Percent? = none,
+  inherits: Bool = false,  // The second election's draft is the first one's map.
+}
 
 type Phase =
   | drawing(DrawingTurn)
@@ -66,7 +74,7 @@ pub fn Duel.new(setup: Setup) -> Duel {
     map_dice: random.stream(setup.seed, 1),
   }
 
-  duel.begin_election(setup.first_role)
+  duel.begin_election(setup.first_role, inherited: none)
   duel
 }
 
@@ -79,22 +87,27 @@ pub fn Duel.opening(self) -> Text {
   "WARDS THAT DRIFT OVERNIGHT (city {@setup.seed}, {@setup.level.name})\n\n{@rules()}\n"
     + "You lead the {@setup.player.title}, with {votes.of(@setup.player)} households. "
     + "The computer's {@rival().title} have {votes.of(@rival())}.\n"
-    + "{report.tie_break(@outlook.city)}\n{@briefing()}"
+    + "{report.tie_break(@outlook.city)}\n{@briefing(inherited: none)}"
 }
 
-fn Duel.begin_election(edit self, role: Role) {
-  claim posts_trends(self, old @city_dice) and begins_election(self, role, old @map_dice)
+fn Duel.begin_election(edit self, role: Role, inherited: Layout?) {
+  claim posts_trends(self, old @city_dice) and begins_election(self, role, inherited, old @map_dice)
   claim @setup == old @setup and @outlook.city == old @outlook.city and @seats == old @seats
 
   @outlook.trends = trends.post(@outlook.city, edit @city_dice)
   asked = @setup.limit_for(@outlook.city)
   @phase = match role {
+    // The player does any mending, so the draft keeps its wards even if they're out of range.
+    :draw if inherited is some(layout) => {
+      :drawing(DrawingTurn(layout, mapmaker.mended_map(layout, asked).limit))
+    }
     :draw => {
       draft = mapmaker.neutral_map(edit @map_dice, asked)
       :drawing(DrawingTurn(draft.layout, draft.limit))
     }
     :pair => {
-      :pairing(PairingTurn(computer.draw(@setup.level, @outlook, @rival(), edit @map_dice, asked)))
+      map = computer.draw(@setup.level, @outlook, @rival(), edit @map_dice, asked, inherited)
+      :pairing(PairingTurn(map))
     }
   }
 }
@@ -104,17 +117,35 @@ fn Setup.limit_for(self, city: City) -> Limit? {
   Limit { census: Census(city), percent: try @limit }
 }
 
-fn Duel.briefing(self) -> Text {
-  unseen = if @setup.limit is none { "the voters" } else { "parties or trends" }
+fn Duel.briefing(self, inherited: Layout?) -> Text {
   task = if @phase is :drawing(_) {
-    "You draw the wards, and the {@rival().title} will pair them.\n"
-      + "The city clerk has made you a draft, without looking at {unseen}."
+    "You draw the wards, and the {@rival().title} will pair them."
   } else {
     "The {@rival().title} have drawn the wards, and you pair them."
   }
 
   ordinal = if @seats.is_empty() { "FIRST" } else { "SECOND" }
-  "{ordinal} ELECTION. {task}\n\n{@show()}\n{@help()}"
+  "{ordinal} ELECTION. {task}\n{@origin_of_draft(inherited)}\n{@show()}\n{@help()}"
+}
+
+fn Duel.origin_of_draft(self, inherited: Layout?) -> Text {
+  match @phase {
+    :drawing(turn) if inherited is some(layout) => {
+      origin = "Your draft is the map from the first election.\n"
+      if ward_map.keeps_limit(layout, turn.limit) { return origin }
+      origin + "It's out of range now, so mend it before you hand it in.\n"
+    }
+    :drawing(_) => {
+      unseen = if @setup.limit is none { "the voters" } else { "parties or trends" }
+      "The city clerk has made you a draft, without looking at {unseen}.\n"
+    }
+    :pairing(turn) if inherited is some(layout) => {
+      origin = "They started from your map.\n"
+      if ward_map.keeps_limit(layout, turn.map.limit) { return origin }
+      origin + "It was out of range by now, so they mended it first.\n"
+    }
+    else => ""
+  }
 }
 
 fn Duel.show(self) -> Text {
@@ -134,11 +165,13 @@ fn Duel.show(self) -> Text {
 }
 
 fn Duel.rules(self) -> Text {
-  if @setup.limit is some(percent) {
-    "{guide.rules}\n{guide.limit_rules(percent)}"
-  } else {
-    guide.rules
+  var text: Text = guide.rules
+  if @setup.limit is some(percent) { text += "\n{guide.limit_rules(percent)}" }
+  if @setup.inherits {
+    text += "\n{guide.inheritance_rules(@setup.limit is not none)}"
   }
+
+  text
 }
 
 fn Duel.census(self) -> Text {
@@ -216,10 +249,11 @@ fn Duel.obey(edit self, order: Command) -> Text {
       :blank => {}
       else => fail Refusal { message: "You're pairing wards now, as in AB. Type help for more." }
     }
-    :interval(_, _) => {
+    :interval(districts, _) => {
       if order is not :blank | :keyword(:done) { return guide.interval_commands }
-      @begin_election(if @setup.first_role == :draw { :pair } else { :draw })
-      return @briefing()
+      inherited: Layout? = if @setup.inherits { districts.map.layout } else { none }
+      @begin_election(if @setup.first_role == :draw { :pair } else { :draw }, inherited)
+      return @briefing(inherited)
     }
     :over => {}
   }

@@ -551,3 +551,151 @@ test "wards that drift out of range are named under the districts, and void noth
   expect results.replace(line, "") == play_turn(edit unlimited)
   expect Party.all.all(party => election.seats_won(duel.seats, party) == 3)
 }
+
+// Types these lines in the first election, and returns the briefing for the second.
+fn go_on_after(edit duel: Duel, line: Str) -> Text {
+  _ = duel.respond(line)
+  _ = duel.respond("done")
+  duel.respond("")
+}
+
+fn inheriting_duel(
+  seed: Size,
+  first_role: Role,
+  level: Level = :normal,
+  limit: Percent? = none,
+) -> Duel {
+  Duel(Setup { seed, player: :otters, level, first_role, limit, inherits: true })
+}
+
+fn Duel.layout(self) -> Layout {
+  match @phase {
+    :drawing(turn) => turn.draft
+    :pairing(turn) => turn.map.layout
+    else => panic("it's nobody's turn")
+  }
+}
+
+fn Duel.wrens_lead(self, layout: Layout) -> F64 {
+  mapmaker.secured_lead(@outlook, :wrens, WardMap.accept(layout))
+}
+
+test "the player inherits the map that has just voted, and may hand it in as it is" {
+  var duel = inheriting_duel(2, :pair)
+  first_map = samples.layout_of("AABBCD EABCCD EEBFFD GHHIJJ GGIIJK LLIKKK")
+  expect duel.layout() == first_map
+  briefing = go_on_after(edit duel, "AE BC DF GH IL JK")
+  expect briefing.lines()[1..3] == ["Your draft is the map from the first election.", ""]
+  expect not briefing.contains("clerk") and duel.layout() == first_map
+  expect briefing.contains("This map is lawful, and can be paired in 10 ways.")
+  expect duel.respond("undo") == "There's nothing to undo.\n"
+
+  board = duel.respond("show")
+  expect duel.respond("hint") == "Try H a4. You could then expect 2.71 seats to their 3.02.\n"
+  expect duel.respond("H a4") != board
+  expect duel.respond("undo") == board
+  results = duel.respond("done")
+  expect results.contains("You can expect 2.19 seats to their 3.70.")
+  expect Party.all.map(party => election.seats_won(duel.seats[6..], party)) == [2, 4]
+  expect results.ends_with("The Wrens win the duel, 7 seats to 4.\n")
+}
+
+test "unless the map is inherited, the clerk makes the second draft" {
+  var duel = new_duel(2, :pair, :normal)
+  expect go_on_after(edit duel, "AE BC DF GH IL JK").contains("The city clerk has made you a draft")
+  expect duel.layout() == samples.layout_of("ABBBCC AADDEC FFFDEE GHHIJJ GHIIKL GHKKKL")
+}
+
+const kind_to_wrens = "ABCCDE ABBBDE FFGGDD HFFIII HJJJKK HHJLLK"
+
+test "the computer inherits the player's wards, but not their pairs" {
+  var duel = inheriting_duel(2, :draw), fresh = new_duel(2, :draw, :normal)
+  briefing = go_on_after(edit duel, "map {kind_to_wrens}")
+  expect briefing.lines()[..3] == [
+    "SECOND ELECTION. The Wrens have drawn the wards, and you pair them.",
+    "They started from your map.",
+    "",
+  ]
+  expect briefing.contains("Still to pair: A B C D E F G H I J K L.")
+  inherited_lead = duel.wrens_lead(samples.layout_of(kind_to_wrens))
+  expect inherited_lead.to_fixed(3) == "3.476" and duel.wrens_lead(duel.layout()) >= inherited_lead
+
+  expect not go_on_after(edit fresh, "map {kind_to_wrens}").contains("They started")
+  expect fresh.wrens_lead(fresh.layout()).to_fixed(3) == "0.473"
+}
+
+test "the easy level inherits the map too" {
+  var duel = inheriting_duel(2, :draw, :easy), fresh = new_duel(2, :draw, :easy)
+  _ = go_on_after(edit duel, "map {kind_to_wrens}")
+  _ = go_on_after(edit fresh, "map {kind_to_wrens}")
+  expect lead_if_nobody_moves(duel.outlook.city, :wrens, WardMap.accept(duel.layout())) >= 2
+  expect lead_if_nobody_moves(fresh.outlook.city, :wrens, WardMap.accept(fresh.layout())) == 0
+}
+
+test "the computer improves on the map that it inherits" {
+  set_time_limit(120s)
+  var duel = inheriting_duel(4, :draw, each(Level.normal, Level.hard))
+  _ = go_on_after(edit duel, strips)
+  d1_in_a = samples.layout_of("AAAABB CCCDDD EEEFFF GGGHHH IIIJJJ KKKLLL")
+  expect duel.wrens_lead(samples.ladder()).to_fixed(3) == "-2.698"
+  expect duel.wrens_lead(d1_in_a).to_fixed(3) == "-1.286"
+  expect duel.wrens_lead(duel.layout()) > duel.wrens_lead(samples.ladder())
+}
+
+test "the player's letters are inherited, but the computer puts them in reading order" {
+  var duel = inheriting_duel(2, :draw, :easy)
+  _ = go_on_after(edit duel, "map LKJJIH LKKKIH GGFFII EGGDDD ECCCBB EECAAB")
+  var letters = List<Ward>()
+  for ward in duel.layout().ward_of { letters.push_unique(ward) }
+  expect letters == wards.all_wards
+}
+
+test "under a limit, an inherited map that's still in range is lawful" {
+  var duel = inheriting_duel(2, :pair, limit: 50)
+  first_map = samples.layout_of("ABCDDD ABCEEE BBFFFG HHHHIG JJJIIG KKJLLG")
+  expect duel.layout() == first_map
+  briefing = go_on_after(edit duel, "AB CD EF GL HI JK")
+  expect duel.layout() == first_map and not briefing.contains("out of range")
+  expect briefing.contains("This map is lawful, and can be paired in 3 ways.")
+}
+
+test "the player can't hand in an inherited map that has drifted out of range" {
+  var duel = inheriting_duel(2, :pair, limit: 10)
+  first_map = duel.layout()
+  _ = play_turn(edit duel)
+  briefing = duel.respond("")
+  expect briefing.lines()[1] == "Your draft is the map from the first election."
+  expect briefing.lines()[2].starts_with("It's out of range now")
+  expect briefing.contains("40 to 49 households (within 11%).") and duel.layout() == first_map
+  refusal = duel.respond(each("done", "test"))
+  expect refusal.lines().all(line => line.ends_with("households, and must have 40 to 49."))
+  expect briefing.contains(refusal) and duel.seats.size == 6
+}
+
+test "the computer says so when it had to mend the map that it inherited" {
+  (limit, next_line) = each((20, "It was out of range by now, so they mended it first."), (50, ""))
+  var duel = inheriting_duel(2, :draw, limit: limit)
+  expect go_on_after(edit duel, strips).lines()[1..3] == ["They started from your map.", next_line]
+}
+
+test "inheriting changes only the rules in the first election, and never the trends or the limit" (
+  seed: Size,
+  first_role: Role,
+  limit: Percent?,
+) {
+  var duel = inheriting_duel(seed, first_role, :easy, limit)
+  var fresh = Duel(Setup { ..duel.setup, inherits: false })
+  explanation = "\n{guide.inheritance_rules(limit is not none)}"
+  expect duel.respond("rules") == fresh.respond("rules") + explanation
+  expect duel.opening().contains(explanation)
+  expect duel.opening().replace(explanation, "") == fresh.opening()
+  expect duel.opening().lines().all(line => line.char_count() <= 80)
+  for line in ["hint", "help", "census"] { expect duel.respond(line) == fresh.respond(line) }
+  expect play_turn(edit duel) == play_turn(edit fresh)
+
+  briefing = duel.respond("")
+  fresh_briefing = fresh.respond("")
+  expect duel.outlook == fresh.outlook
+  expect briefing.lines().filter(line => line.contains("within"))
+    == fresh_briefing.lines().filter(line => line.contains("within"))
+}

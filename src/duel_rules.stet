@@ -110,12 +110,19 @@ spec fn posts_trends(duel: Duel, city_dice: Rng) -> Bool {
   duel.outlook.trends == posted and identical(duel.city_dice, dice)
 }
 
-// The player has this role. A draft from the clerk is lawful, and goes by nothing but these dice,
-// the limit and its census. If the computer drew the map, it also went by its level, and the city
-// and trends that the player is shown. Nothing else has touched those dice.
-spec fn begins_election(duel: Duel, role: Role, map_dice: Rng) -> Bool {
+// The player has this role. An inherited draft is unchanged, and there's a lawful map that it could
+// be mended into. A draft from the clerk is lawful, and goes by nothing but these dice, the limit
+// and its census. If the computer drew the map, it also went by its level, any map that it
+// inherited, and the city and trends that the player is shown. Nothing else has touched those dice.
+spec fn begins_election(duel: Duel, role: Role, inherited: Layout?, map_dice: Rng) -> Bool {
   asked = duel.setup.limit_for(duel.outlook.city)
   match role {
+    :draw if inherited is some(layout) => {
+      duel.phase is :drawing(turn)
+        and turn.draft == layout
+        and (any mended: Layout { ward_map.is_lawful_map(mended, turn.limit) })
+        and identical(duel.map_dice, map_dice)
+    }
     :draw => {
       (draft, dice) = clerks_draft(map_dice, asked)
       duel.phase is :drawing(turn)
@@ -124,8 +131,14 @@ spec fn begins_election(duel: Duel, role: Role, map_dice: Rng) -> Bool {
         and identical(duel.map_dice, dice)
     }
     :pair => {
-      (map, dice) =
-        computers_map(duel.setup.level, duel.outlook, duel.setup.player.rival(), map_dice, asked)
+      (map, dice) = computers_map(
+        duel.setup.level,
+        duel.outlook,
+        duel.setup.player.rival(),
+        map_dice,
+        asked,
+        inherited,
+      )
       duel.phase is :pairing(turn) and turn.map == map and identical(duel.map_dice, dice)
     }
   }
@@ -138,7 +151,7 @@ spec fn begins_duel(duel: Duel, setup: Setup) -> Bool {
     and duel.seats.is_empty()
     and duel.outlook.city == city
     and posts_trends(duel, city_dice)
-    and begins_election(duel, setup.first_role, random.stream(setup.seed, 1))
+    and begins_election(duel, setup.first_role, none, random.stream(setup.seed, 1))
 }
 
 // A claim can't call a function that rolls dice, so these five roll a copy.
@@ -168,19 +181,21 @@ fn computers_map(
   party: Party,
   take dice: Rng,
   asked: Limit?,
+  inherited: Layout?,
 ) -> (WardMap, Rng) {
-  map = computer.draw(level, outlook, party, edit dice, asked)
+  map = computer.draw(level, outlook, party, edit dice, asked, inherited)
   (map, dice)
 }
 
 spec fn reverses_roles(before: Duel, after: Duel) -> Bool {
-  before.phase is :interval(_, _)
+  before.phase is :interval(voted, _)
     and after.outlook.city == before.outlook.city
     and after.seats == before.seats
     and posts_trends(after, before.city_dice)
     and begins_election(
       after,
       if before.setup.first_role == :draw { :pair } else { :draw },
+      if before.setup.inherits { voted.map.layout } else { none },
       before.map_dice,
     )
 }

@@ -24,6 +24,15 @@ pub fn limit_rules(percent: Int) -> Text {
     """
 }
 
+pub fn inheritance_rules(has_limit: Bool) -> Text {
+  mending = if has_limit { "Any wards that are out of range by then must be mended.\n" } else { "" }
+  """
+    In this duel, whoever draws second starts from the map that has just voted,
+    with its wards but not its pairs.
+    {mending}
+    """
+}
+
 pub const drawing_commands = """
     C b2 b3      give blocks b2 and b3 to ward C
     swap c2 a3   give each of two blocks to the other's ward

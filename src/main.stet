@@ -8,11 +8,12 @@ import ./limit { Percent }
 
 // Wards That Drift Overnight: a boundary duel against the computer.
 data Options {
-  party: Party = :otters,  // the party that you lead
-  level: Level = :normal,  // how well the computer plays
-  first: Role = :pair,     // your role in the first election
+  party: Party = :otters,  // the party you lead
+  level: Level = :normal,  // computer's skill
+  first: Role = :pair,     // your first election's role
   seed: Size?,             // play city number N, and not a random one
   limit: Percent?,         // keep wards within N% of equal, from 10 to 50
+  inherit: Bool,           // start the second election from the first one's map
 }
 
 Options is cli.Cli {
@@ -20,7 +21,8 @@ Options is cli.Cli {
   level as "--level",
   first as "--first",
   seed as "--seed N",
-  limit as "--limit N"
+  limit as "--limit N",
+  inherit as "--inherit"
 }
 
 fn main() -> u8 {
@@ -32,6 +34,7 @@ fn main() -> u8 {
     level: options.level,
     first_role: options.first,
     limit: options.limit,
+    inherits: options.inherit,
   }) catch e {
     return io.report(1, "wards: {e}")
   }

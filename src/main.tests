@@ -33,6 +33,16 @@ test "the options choose the party, the level and the first role" with scenarios
   })
 }
 
+test "--inherit takes no value, and goes with the other options" with scenarios {
+  with_game(() => {
+    expect run_command("--help").stdout.contains("--inherit")
+    expect run_command("--help").stdout.lines().all(line => line.char_count() <= 80)
+    expect run_command("--inherit yes").exit_code == 2
+    options = "--seed 2 --inherit --party wrens --level easy --first draw --limit 20"
+    expect run_command(options, input: "done\n\n").stdout.contains("They started from your map.")
+  })
+}
+
 test "each line is answered as it arrives, even if it isn't UTF-8" with scenarios {
   with_game(() => {
     game = start_command("--seed 1")

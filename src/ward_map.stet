@@ -58,6 +58,10 @@ pub fn range_fault(layout: Layout, ward: Ward, limit: Limit?) -> MapFault? {
   :out_of_range(ward, households, rule.fewest(), rule.most())
 }
 
+pub fn keeps_limit(layout: Layout, limit: Limit?) -> Bool {
+  wards.all_wards.all(ward => range_fault(layout, ward, limit) is none)
+}
+
 // Fails with the first fault that it finds. The limit comes last, so that it hides no other fault.
 pub fn WardMap.accept(layout: Layout, limit: Limit? = none) -> WardMap {
   claim succeeds == is_lawful_map(layout, limit)
