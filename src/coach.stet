@@ -3,12 +3,14 @@ import ./city { Party }
 import ./computer { Level }
 import ./forecast { Outlook }
 import ./grid { block_name }
+import ./limit { Limit }
 import ./mapmaker
+import ./mender
 import ./pairs { Pairs }
 import ./report { pair_name, pair_names }
 import ./strategy { Worth }
 import ./ward_map { Districts, WardMap }
-import ./wards { ward_name }
+import ./wards { Layout, ward_name }
 
 fn expectation(outlook: Outlook, player: Party, districts: Districts) -> Text {
   own = strategy.expected_seats(outlook, player, districts)
@@ -60,6 +62,20 @@ pub fn drawing_hint(outlook: Outlook, player: Party, map: WardMap) -> Text {
 
   reply = strategy.best_reply(outlook, player.rival(), found.map)
   "Try {command}. You could then expect {expectation(outlook, player, reply)}.\n"
+}
+
+// Suggests the nearest lawful map, or is none unless the draft's only faults are its households. A
+// tight limit leaves so few lawful maps that the player might never find one.
+pub fn mending_hint(outlook: Outlook, player: Party, draft: Layout, limit: Limit?) -> Text? {
+  if ward_map.keeps_limit(draft, limit) { return none }
+  _ = WardMap.accept(draft) catch _ { return none }
+
+  mended = mender.nearest_map(draft, limit)
+  moved = draft.moves_to(mended.layout).with_noun("block", "blocks")
+  reply = strategy.best_reply(outlook, player.rival(), mended)
+  "Try map {mended.layout.letters()}.\n"
+    + "That moves {moved}, the fewest that can bring every ward into range.\n"
+    + "You could then expect {expectation(outlook, player, reply)}.\n"
 }
 
 // Suggests a pair from a best pairing, choosing the one that keeps most of the player's pairs.

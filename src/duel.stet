@@ -133,7 +133,7 @@ fn Duel.origin_of_draft(self, inherited: Layout?) -> Text {
     :drawing(turn) if inherited is some(layout) => {
       origin = "Your draft is the map from the first election.\n"
       if ward_map.keeps_limit(layout, turn.limit) { return origin }
-      origin + "It's out of range now, so mend it before you hand it in.\n"
+      origin + "It's out of range now, and has to be mended. Type hint to see how.\n"
     }
     :drawing(_) => {
       unseen = if @setup.limit is none { "the voters" } else { "parties or trends" }
@@ -235,7 +235,7 @@ fn Duel.obey(edit self, order: Command) -> Text {
       :replace(layout) => turn.redraw(layout)
       :keyword(:undo) => turn.undo()
       :keyword(:test) => return coach.preview(@outlook, @setup.player, turn.finish())
-      :keyword(:hint) => return coach.drawing_hint(@outlook, @setup.player, turn.finish())
+      :keyword(:hint) => return @drawing_hint(turn)
       :keyword(:done) => return @answer_map(turn.finish())
       :blank => {}
       else => fail Refusal { message: "You're drawing wards now, as in C b2. Type help for more." }
@@ -259,6 +259,17 @@ fn Duel.obey(edit self, order: Command) -> Text {
   }
 
   @show()
+}
+
+fn Duel.drawing_hint(self, turn: DrawingTurn) -> Text {
+  // Any other turn begins with a lawful draft, which `undo` can bring back.
+  is_inherited = @setup.inherits and not @seats.is_empty()
+  if is_inherited
+      and coach.mending_hint(@outlook, @setup.player, turn.draft, turn.limit) is some(hint) {
+    return hint
+  }
+
+  coach.drawing_hint(@outlook, @setup.player, turn.finish())
 }
 
 fn Duel.answer_map(edit self, map: WardMap) -> Text {

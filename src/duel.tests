@@ -14,6 +14,13 @@ fn limited_duel(seed: Size, first_role: Role, limit: Percent) -> Duel {
 
 const strips = "map AAABBB CCCDDD EEEFFF GGGHHH IIIJJJ KKKLLL"
 
+// Follows the hint for an inherited map that's out of range.
+fn mend_if_asked(edit duel: Duel) {
+  if not duel.respond("show").contains("households, and must have") { return }
+  advice = duel.respond("hint").strip_prefix("Try ")?.cut('.').0 else panic("there's a hint")
+  expect duel.respond(advice).contains("This map is lawful")
+}
+
 // Finishes the player's turn in a lawful way, and returns what the game then prints.
 fn play_turn(edit duel: Duel) -> Text {
   if duel.phase is :drawing(_) {
@@ -22,6 +29,7 @@ fn play_turn(edit duel: Duel) -> Text {
     // A limit may rule the strips out, but never the clerk's draft.
     if duel.setup.limit is not none {
       while duel.respond("undo") != "There's nothing to undo.\n" {}
+      mend_if_asked(edit duel)
     }
   }
 
@@ -75,6 +83,7 @@ fn play_audited(setup: Setup) -> Text {
   for _ in 0..2 {
     if duel.phase is :interval(_, _) { _ = duel.respond("") }
     if duel.phase is :pairing(turn) { _ = duel.respond(report.pair_names(turn.map.pairings[0])) }
+    mend_if_asked(edit duel)
     board = duel.respond("show")
     expect board.starts_with(report.posted_trends(duel.outlook.trends))
     auditor.check_census(duel.respond("census"), board)
@@ -297,9 +306,10 @@ test "whatever is typed, there's an answer, and every voter votes once in each e
   seed: Size,
   first_role: Role,
   limit: Percent?,
+  inherits: Bool,
   steps: List<Step>,
 ) {
-  var duel = Duel(Setup { seed, player: :otters, level: :easy, first_role, limit })
+  var duel = Duel(Setup { seed, player: :otters, level: :easy, first_role, limit, inherits })
   voters = duel.outlook.city.votes()
   for step in steps {
     if duel.is_over() { break }
@@ -698,4 +708,50 @@ test "inheriting changes only the rules in the first election, and never the tre
   expect duel.outlook == fresh.outlook
   expect briefing.lines().filter(line => line.contains("within"))
     == fresh_briefing.lines().filter(line => line.contains("within"))
+}
+
+test "a hint mends an inherited map, as one change that can be undone" {
+  var duel = inheriting_duel(2, :pair, limit: 20)
+  _ = play_turn(edit duel)
+  expect duel.respond("").contains("Type hint to see how.")
+  board = duel.respond("show")
+  expect duel.respond("hint") == """
+    Try map AAABCC DDDBCE FGGBEE FJGHII JJJHKK LLLHKK.
+    That moves 2 blocks, the fewest that can bring every ward into range.
+    You could then expect 2.86 seats to their 3.07.
+
+    """
+
+  mend_if_asked(edit duel)
+  expect duel.respond("undo") == board
+}
+
+test "a hint mends only the second election's draft, and only its households" {
+  var duel = inheriting_duel(2, :draw, limit: 10)
+  _ = duel.respond("map ABBCCD AEEFCD GGEFHD IGEJHH IIIJJH KKKLLL")
+  expect duel.respond("hint") == duel.respond("done")
+
+  duel = inheriting_duel(2, :pair, limit: 10)
+  _ = play_turn(edit duel)
+  _ = duel.respond("")
+  _ = duel.respond("A f6")
+  expect duel.respond("hint") == duel.respond("done")
+  _ = duel.respond("map ABBCCD AEEFCD GGEFHD IGEJHH IIIJJH KKKLLL")
+  mend_if_asked(edit duel)
+  expect duel.respond("done").contains("BOTH ELECTIONS")
+}
+
+test "a duel with an inherited map can always be finished, and agrees with a recount" (
+  seed: Size,
+  first_role: Role,
+  limit: Percent?,
+) {
+  _ = play_audited(Setup { seed, player: :otters, level: :easy, first_role, limit, inherits: true })
+}
+
+test "the recount covers inherited maps under widened limits, at every level" {
+  set_time_limit(120s)
+  (seed, level) = each((2, Level.easy), (5, Level.normal), (270, Level.hard))
+  first_role = each(Role.all)
+  _ = play_audited(Setup { seed, player: :wrens, level, first_role, limit: 10, inherits: true })
 }

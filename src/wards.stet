@@ -27,6 +27,11 @@ pub fn Layout.parse(text: Str) -> Layout? {
   layout
 }
 
+// Writes the layout as `parse` reads it, with a space between rows.
+pub fn Layout.letters(self) -> Text {
+  @ward_of.chunks(side).map(row => row.map(ward => "{ward_name(ward)}").join("")).join(" ")
+}
+
 pub fn Layout.blocks_of(self, ward: Ward) -> List<Block> {
   claim every block: Block { result.has(block) == (@ward_of[block] == ward) }
   claim result.size == @ward_of.count_of(ward)

@@ -16,3 +16,7 @@ test "wards that meet at a corner or around the city's edge aren't neighbors" {
   borders = ladder().borders()
   expect all_wards.filter(ward => borders[2][ward]).map(ward => ward_name(ward)) == ['A', 'D', 'E']
 }
+
+test "a layout's letters read back" (layout: Layout) {
+  expect Layout.parse(layout.letters()) == layout
+}
