@@ -99,7 +99,10 @@ fn Duel.begin_election(edit self, role: Role, inherited: Layout?) {
   @phase = match role {
     // The player does any mending, so the draft keeps its wards even if they're out of range.
     :draw if inherited is some(layout) => {
-      :drawing(DrawingTurn(layout, mapmaker.mended_map(layout, asked).limit))
+      mended = mapmaker.mended_map(layout, asked)
+      prove ward_map.is_pairing(mended.layout, mended.pairings[0])
+      prove ward_map.is_lawful_map(mended.layout, mended.limit)
+      :drawing(DrawingTurn(layout, mended.limit))
     }
     :draw => {
       draft = mapmaker.neutral_map(edit @map_dice, asked)

@@ -26,7 +26,7 @@ spec fn is_in_force(limit: Limit?, setup: Setup, city: City) -> Bool {
 }
 
 // The map was lawful under the limit in force. Households have moved as the trends said, and then
-// these districts have voted.
+// these districts have voted. After the first election they're kept, for the second to inherit.
 spec fn holds_election(before: Duel, districts: Districts, after: Duel) -> Bool {
   is_in_force(districts.map.limit, before.setup, before.outlook.city)
     and ward_map.is_lawful_map(districts.map.layout, districts.map.limit)
@@ -35,7 +35,11 @@ spec fn holds_election(before: Duel, districts: Districts, after: Duel) -> Bool 
     and rolls_night(before, after)
     and after.seats == before.seats + election.count(districts, after.outlook.city)
     and identical(after.map_dice, before.map_dice)
-    and if before.seats.is_empty() { after.phase is :interval(_, _) } else { after.phase is :over }
+    and if before.seats.is_empty() {
+      after.phase is :interval(voted, _) and voted == districts
+    } else {
+      after.phase is :over
+    }
 }
 
 // The city's dice decided how many moved, and neither the map nor the computer's dice had a say.

@@ -74,6 +74,9 @@ fn Search.new(layout: Layout, limit: Limit?) -> Search {
 // Tries each ward that the first of the remaining blocks could be in. A block counts as a move as
 // soon as it can't stay, and there may be this many more.
 fn Search.divide(edit self, rest: Rest, moves: Int) -> Outcome {
+  claim @limit == old @limit
+  claim if result is :found(map) { map.limit == @limit }
+
   if rest.blocks == 0 and rest.wards == 0 {
     return :found(WardMap.accept(lettered(@made), @limit) catch _ { return :unpairable })
   }
