@@ -134,6 +134,7 @@ pub fn after_moves(city: City, moves: [Move]) -> City {
       }
     }
 
+    // The moves so far take no more from this block than the whole night's do.
     prove moves[..at + 1].sum(each => departures(each, move.trend.party, move.trend.from))
       <= moves.sum(each => departures(each, move.trend.party, move.trend.from))
 
