@@ -13,6 +13,7 @@ drawn.
     stet build
     tmp/main
     tmp/main --seed 2 --first draw --party wrens --level hard --limit 20
+    tmp/main --seed 2 --inherit
 
 The levels are `easy`, `normal` and `hard`. The same seed gives the same city and the same nights,
 so a class can share a city, and you can replay a duel from the other side. The opening shows the
@@ -33,8 +34,9 @@ and UTF-8.
 
 The computer draws by simulated annealing. It shifts a border, works out each district's exact odds
 from the trends, and judges the map by the best pairing that you could answer it with. It starts
-from the clerk's draft, and if the search gains nothing, it tries every change of one block. After
-you pair, it tells you which pairing it expected. The easy level ignores the trends.
+from the clerk's draft or an inherited map, and if the search gains nothing, it tries every change
+of one block. After you pair, it tells you which pairing it expected. The easy level ignores the
+trends.
 
 In the results, *proportional* is the number of seats that a party's share of the votes would earn.
 A vote is *wasted* if its party didn't win that seat, or already had just over half of the votes.
@@ -54,6 +56,20 @@ The clerk's draft keeps the limit, and so do the computer's maps. A single block
 lawfully, so hints suggest swaps too, and the computer tries every swap before it settles for the
 draft. Drifting out of range overnight voids nothing, and the results name the wards that did.
 
+## Inheriting a map
+
+With `--inherit`, the second election's draft is the map that has just voted, in place of a new one
+from the clerk. Only the wards carry over, and not the pairs. If you draw second, you get that map
+with its letters unchanged, to change or to hand in as it is. If the computer does, it starts from
+your map at every level. The option goes with any of the others, and a seed gives the same first
+election, trends and nights with it or without it.
+
+Under a limit, the second election's range applies to an inherited map too, and the night often puts
+it out of range: nearly always at 10%, and over a third of the time at 50%. The briefing then says
+so, and the map has to be mended before it's handed in. You can mend it by hand, or type `hint` for
+the lawful map that moves the fewest blocks. The computer mends yours in that same way, and then
+improves on the mended map.
+
 ## What's proved
 
 - A map is accepted exactly when every block is in one ward, every ward is 2 to 4 blocks in one
@@ -63,9 +79,15 @@ draft. Drifting out of range overnight voids nothing, and the results name the w
 - Under a limit, every election is held on a map whose wards were all in range before that night,
   whoever drew it. The percent is the smallest whole one, from your choice upward, at which a lawful
   map exists. If you chose no limit, none applies.
-- Each turn at drawing begins with a lawful draft from the clerk, which depends only on the limit,
-  each block's number of households and dice that the seed sets. That the search for a lawful map
-  comes to an end, and soon, is only tested. So are the range and the households that are printed.
+- Unless a map is inherited, each turn at drawing begins with a lawful draft from the clerk, which
+  depends only on the limit, each block's number of households and dice that the seed sets. That the
+  search for a lawful map comes to an end, and soon, is only tested. So are the range and the
+  households that are printed.
+- Only the second election inherits a map, only with `--inherit`, and it's the map that has just
+  voted. Your draft is that map, letters and all, and some lawful map exists for you to hand in. The
+  computer's starting draft is that map if it's still lawful, and otherwise a lawful one. That
+  mending moves the fewest blocks, that it comes to an end, and that `hint` offers it are only
+  tested.
 - Moving never adds or loses a voter of either party. Each trend moves a number of households in its
   posted range, from its one block to its other, and nobody else moves. The trends never ask for
   more households than a block has, so the move can always be made.
@@ -86,13 +108,13 @@ draft. Drifting out of range overnight voids nothing, and the results name the w
   winner is only tested, and so is printing the answer.
 - The computer knows no more about the night than the posted trends say. Its pairing depends only on
   its party and level, your map, the evening's city and the trends. Its map depends only on its
-  party and level, the limit, that city, those trends and dice of its own, which the seed also sets.
-  Neither depends on the dice that decide the night. That the screen shows you the same leads and
-  trends is only tested.
+  party and level, the limit, that city, those trends, any map that it inherits and dice of its own,
+  which the seed also sets. Neither depends on the dice that decide the night. That the screen shows
+  you the same leads and trends is only tested.
 - The computer overlooks no lawful pairing of your map: it picks one whose districts' forecasts add
   up to the most. At the easy level, those forecasts leave out the trends. That the forecasts are
   right is only tested.
-- At every level, the computer hands in a map that it scores above the clerk's draft, or else that
+- At every level, the computer hands in a map that it scores above its starting draft, or else that
   draft itself, if no lawful change of one block scores higher, nor under a limit any swap of two.
   The easy level's scores leave out the trends. That a score is the expected lead in seats against
   the best pairing is only tested, and so is that putting the wards' letters in order afterward
@@ -112,5 +134,6 @@ at run time, and the rules above hold for every step that finishes.
   mirror images, in which the parties have swapped places, and the computer plays both alike.
 - That each level draws better maps than the last, with or without a limit. slow/levels.sh compares
   them over 200 cities at 20%, and is run by hand.
+- That `--inherit` changes nothing that's printed in the first election, apart from the rules.
 - That no answer takes over two seconds.
 - Reading the options and the commands, changing a draft or a pairing, and `undo`.
