@@ -13,11 +13,13 @@ for seed in 343 270; do
   # Each run replays the lines so far, and asks for a hint about the next.
   : > lines
   follow_hint() {
-    advice=$( (cat lines; echo hint) | play | sed -n 's/^Try \(.*\)\.$/\1/p')
+    advice=$( (cat lines; echo hint) | play | sed -n 's/^Try \(.*\)\.$/\1/p' | tail -n 1)
     echo "$advice" >> lines
   }
   for _ in 1 2 3 4 5 6; do follow_hint; done
-  printf 'done\n\n' >> lines
+
+  # The inherited map may still be in range, so after one hint, replace it with one that isn't.
+  printf 'done\n\nhint\nmap ABBCCD AEEFCD GGEFHD IGEJHH IIIJJH KKKLLL\n' >> lines
   follow_hint
   tail -n 1 lines | grep -q '^map '
   echo done >> lines
