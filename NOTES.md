@@ -43,10 +43,10 @@
   rules' explanation differs.
 - An inherited map is held to the second election's limit, which is the same as without `--inherit`.
   If it's out of range, the briefing says so, in either role.
-- The player still gets an out-of-range map as it was, and `done` and `test` refuse it. In that turn,
-  if a draft's only faults are its households, `hint` gives the nearest lawful map, as a `map` line.
+- The player still gets an out-of-range map as it was, and `done` and `test` refuse it. In that
+  turn, if a draft's only faults are its households, `hint` gives the nearest lawful map to type.
 - The computer's starting draft is the nearest lawful map to the one that it inherits, which is that
-  map itself if it's in range. So it may hand in a worse map than one that it couldn't lawfully keep.
+  map itself if it's in range. So its map may be worse than one that it couldn't lawfully keep.
 - The nearest lawful map gives the fewest blocks to other wards. Like the clerk's draft, it's chosen
   by the number of households, never by party or trends.
 - Otherwise under a limit, a hint is the best change of one block or swap of two. Of equally good
