@@ -72,63 +72,73 @@ improves on the mended map.
 
 ## What's proved
 
-- A map is accepted exactly when every block is in one ward, every ward is 2 to 4 blocks in one
-  piece and in range if there's a limit, and the wards can all be paired with neighbors. Votes can
-  be counted only on such a map, with each ward paired to one neighbor, whether you or the computer
-  drew it.
-- Under a limit, every election is held on a map whose wards were all in range before that night,
-  whoever drew it. The percent is the smallest whole one, from your choice upward, at which a lawful
-  map exists. If you chose no limit, none applies.
-- Unless a map is inherited, each turn at drawing begins with a lawful draft from the clerk, which
-  depends only on the limit, each block's number of households and dice that the seed sets. That the
-  search for a lawful map comes to an end, and soon, is only tested. So are the range and the
-  households that are printed.
+A map is *lawful* if every block is in one ward, every ward is 2 to 4 blocks in one piece and in
+range if there's a limit, and the wards can all be paired with neighbors. The *clerk* is the game's
+neutral mapmaker, who makes the draft that each drawing turn starts from, unless a map is inherited.
+
+These rules are about what the game decides. Reading what you type and printing the answers, with
+their numbers and the winner's name, are only tested. The rules hold for every step that finishes,
+but only the overnight move is proved never to crash. That the rest doesn't crash or hang, including
+the search for a lawful map and the mending of one, is only tested.
+
+Maps:
+
+- A map is accepted exactly when it's lawful. Votes can be counted only on such a map, with each
+  ward paired to one neighbor, whether you or the computer drew it.
+- Under a limit, every election is held on a map whose wards were all in range before that night.
+  The percent is the smallest whole one, from your choice upward, at which a lawful map exists. If
+  you chose no limit, none applies.
+- The clerk's draft is lawful. The clerk goes only by the limit, each block's number of households
+  and random numbers that the seed sets.
 - Only the second election inherits a map, only with `--inherit`, and it's the map that has just
-  voted. Your draft is that map, letters and all, and some lawful map exists for you to hand in. The
-  computer's starting draft is that map if it's still lawful, and otherwise a lawful one. That
-  mending moves the fewest blocks, that it comes to an end, and that `hint` offers it are only
-  tested.
-- Moving never adds or loses a voter of either party. Each trend moves a number of households in its
-  posted range, from its one block to its other, and nobody else moves. The trends never ask for
-  more households than a block has, so the move can always be made.
+  voted. Your draft is that map, letters and all. Under a limit it may be out of range, but there's
+  always some lawful map that you could hand in.
+- The computer's starting draft is the clerk's, or the map that it inherits. If that's out of range,
+  it's mended into a lawful one first. That mending moves the fewest blocks is only tested.
+
+The night and the count:
+
 - A new city's blocks have 13 to 17 households each, and neither party leads it by more than 6.
 - The seed alone sets the city, the trends and the nights, however you play.
+- Moving never adds or loses a voter of either party. Each trend moves a number of households in its
+  posted range, between the blocks that it names, and nobody else moves. The trends never ask for
+  more households than a block has.
 - Each district's votes are those of its residents, so every voter is counted once. Its seat goes to
   the party with more votes there, and a tie leaves it vacant.
-- More seats over both elections win the duel. If the seats are level, fewer votes win it. That's
-  the party that began with fewer voters, and if neither did, the duel is drawn. That the opening's
-  words name that party is only tested.
-- The duel keeps its order, whatever is typed. Each election is held after the move, on the map and
-  pairs that were handed in. The second starts from where people moved to, with the roles reversed.
-  Only that election or `quit` ends the duel. `done` never refuses a lawful map or pairing, and a
-  refused line changes nothing. Nor does asking for advice, help or a census. Reading a line as a
-  command is only tested.
-- The answer to `done` includes the tables for the morning's count, and after the second election it
-  ends with the table and the verdict for both. That those show the right numbers and name the right
-  winner is only tested, and so is printing the answer.
-- The computer knows no more about the night than the posted trends say. Its pairing depends only on
-  its party and level, your map, the evening's city and the trends. Its map depends only on its
-  party and level, the limit, that city, those trends, any map that it inherits and dice of its own,
-  which the seed also sets. Neither depends on the dice that decide the night. That the screen shows
-  you the same leads and trends is only tested.
-- The computer overlooks no lawful pairing of your map: it picks one whose districts' forecasts add
-  up to the most. At the easy level, those forecasts leave out the trends. That the forecasts are
-  right is only tested.
-- At every level, the computer hands in a map that it scores above its starting draft, or else that
-  draft itself, if no lawful change of one block scores higher, nor under a limit any swap of two.
-  The easy level's scores leave out the trends. That a score is the expected lead in seats against
-  the best pairing is only tested, and so is that putting the wards' letters in order afterward
-  doesn't change it.
+- More seats over both elections win the duel. If the seats are level, the party that began with
+  fewer voters wins, and if neither did, the duel is drawn.
 
-Apart from making the move, nothing is proved never to crash or hang. Indexes and sums are checked
-at run time, and the rules above hold for every step that finishes.
+The order of play:
+
+- Each election is held after its night, on the map and pairs that were handed in. The second starts
+  from where people moved to, with the roles reversed. The duel ends only after that election, or
+  when you leave.
+- `done` never refuses a lawful map or pairing. Its answer includes the tables for the morning's
+  count, and after the second election, the table and the verdict for both.
+- A refused line changes nothing. Nor does asking for advice, help or a census.
+
+The computer:
+
+- It knows no more about the night than the posted trends say. It pairs by its party and level, your
+  map, the evening's city and the trends. It draws by its party and level, the limit, that city,
+  those trends, any map that it inherits and random numbers that are separate from the night's.
+- It overlooks no lawful pairing of your map, and picks one that it scores highest.
+- It picks either a map that it scores above its starting draft, or that draft itself. It keeps the
+  draft only if no lawful change of one block scores higher, nor under a limit any swap of two. It
+  then puts the wards' letters in order. That this changes nothing but the letters is only tested.
+
+The computer's score is meant to be its expected lead in seats, and for a map, that's against your
+best pairing. That the score is right is only tested. The easy level's score leaves out the trends,
+so its changes can make a map worse for it.
 
 ## What's only tested
 
 - The forecasts, which are compared with an election after every possible night.
-- All that's printed. A test reads the boards, the moves and the tables of whole duels, and counts
-  the votes and the households again with code of its own.
+- All that's printed, and that you're shown the same leads and trends as the computer goes by. A
+  test reads the boards, the moves and the tables of whole duels, and counts the votes and the
+  households again with code of its own.
 - That hints, `test` and `options` give good advice, and the same advice however the night will go.
+  That includes the hint for mending an inherited map.
 - That each number in a trend's range is equally likely, and that each party has two trends.
 - That neither party is better to lead. Thousands of cities and their trends are compared with their
   mirror images, in which the parties have swapped places, and the computer plays both alike.
