@@ -28,3 +28,36 @@ Both are deliberate, and in NOTES.md.
    `--seed 4 --first draw --level easy --inherit`, type `done` and Enter. The Wrens' expected lead
    is 1.56 seats lower on their map than on the one that they could have kept. A student could take
    its changes for improvements. Normal and hard never did worse than a map that they could keep.
+
+## 2027-01-09, at commit 6d1b937
+**No bug found.** This review looked where the one above didn't, on the built program:
+- A real terminal and a live pipe: Ctrl-D in mid-line, Ctrl-C, arrow keys, pasted lines, and being
+  stopped and resumed. Also input that's closed, non-blocking or lacks its last newline, a full
+  disk, and the program piped into itself.
+- 1,000 duels with 150 random edits, mistakes and `undo`s in each turn, against a separate model.
+  The drafts, pairs, drawn borders, arrows, dead-end warnings and `options` all agreed. Following
+  the hints from there always came to an end, and `test` and `done` gave the odds that they
+  foretold.
+- 1,921 maps with lawful shapes that can't be paired, and 4,368 that can be in just one way. `done`,
+  `test` and `hint` refused all of the first kind, and all of the second were called lawful.
+- A search for the drafts that are slowest to mend, at every limit from 10 to 50. The worst took
+  0.02 s.
+- 40,000 cities as far as the second election, spread over every limit. Neither party was favored,
+  in any block or by the trends. Moves were even over their ranges, and the seats won matched those
+  expected (2.57 on average).
+
+### For the owner to decide
+Both follow from rules in NOTES.md. The two above still stand.
+1. **In the second election, the "best" pairing can lose the duel for certain,** when another might
+   win it. Hints go by the expected lead in seats, and ignore the score so far. With
+   `--seed 486 --first draw`, type `I f3`, `done` and Enter. The seats are 3 to 3, and level seats
+   go to the Wrens. The hints lead to `AB CD EG FJ HI KL`, and say "No pairing has better odds than
+   this one." That's sure to end 6 to 6, and lose. `AC BE DH FJ GI KL` has the same expected lead,
+   and wins the duel on 40% of nights. A student could take "odds" for the odds of winning. In 28 of
+   1,000 cities, the hinted pairing gave up over 10 points of that chance. The hard level pairs by
+   the same rule, and gave up as much in 2 of 400.
+2. **The hint for mending a map can cost a seat,** since it ignores the parties, and doesn't say so.
+   With `--seed 215 --limit 20 --inherit`, type `AB CD EH FG IJ KL`, `done`, Enter and `hint`. Its
+   map gives f5 to L, for 1.00 seats to their 5.00. `L d5` also moves one block, and gives 2.00 to
+   4.00. In 11 of 114 mends of one or two blocks, one as small had an expected lead at least a seat
+   larger. Further hints can win some of it back.
