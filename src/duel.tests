@@ -755,3 +755,60 @@ test "the recount covers inherited maps under widened limits, at every level" {
   first_role = each(Role.all)
   _ = play_audited(Setup { seed, player: :wrens, level, first_role, limit: 10, inherits: true })
 }
+
+// Returns the duel at the player's turn to pair in the second election. In the first, they typed
+// this line and handed in the map.
+fn pairing_second(seed: Size, line: Str = "") -> Duel {
+  var duel = new_duel(seed, :draw, :normal)
+  _ = go_on_after(edit duel, line)
+  duel
+}
+
+test "in the second election, hints lead to the pairing that's likeliest to win the duel" {
+  (seed, first_line, best) = each(
+    (486, "I f3", "AC BE DH FJ GI KL"),
+    (75, "", "AB CD EJ FG HI KL"),    // It expects to trail.
+    (3188, "", "AF BD CE GH IK JL"),  // No pairing can win, but this one may draw.
+    (23, "", "AF BE CD GI HK JL"),    // Every pairing is sure to lose.
+  )
+  var duel = pairing_second(seed, first_line)
+  follow_hints(edit duel)
+  expect duel.phase is :pairing(turn) and report.pair_names(turn.pairs) == best
+  expect duel.respond("hint") == "No pairing has better odds than this one.\n"
+  expect duel.respond("done").contains("\nNo pairing had better odds than yours.\n\n")
+}
+
+test "a pairing that's sure to lose the duel isn't called the best, if another might win it" {
+  var duel = pairing_second(486, "I f3")
+  _ = duel.respond("AB CD EG FJ HI KL")
+  expect ["AC", "BE", "DH", "GI"].map(pair => "Try {pair}.\n").has(duel.respond("hint"))
+  expect before_the_night(duel.respond("done")) == """
+    The Wrens drew this map expecting just that pairing.
+    You can expect 3.00 seats to their 3.00.
+    The best was AC BE DH FJ GI KL, for 2.40 seats to their 2.40.
+    Its chance of winning the duel was 40%, and yours was 0%.
+
+
+    """
+}
+
+test "a review gives the chances of winning the duel, or else of drawing it, if they differ" {
+  (seed, typed, best, chances) = each(
+    (
+      75,
+      "AF BC DE GH IJ KL",
+      "AB CD EJ FG HI KL, for 2.62 seats to their 3.08",
+      "Its chance of winning the duel was 17%, and yours was 0%.\n",
+    ),
+    (
+      3188,
+      "AB CD EI FJ GH KL",
+      "AF BD CE GH IK JL, for 2.55 seats to their 3.19",
+      "Its chance of drawing the duel was 5%, and yours was 0%.\n",
+    ),
+    (23, "AF BE CD GJ HI KL", "AF BE CD GI HK JL, for 2.00 seats to their 2.69", ""),
+  )
+  var duel = pairing_second(seed)
+  _ = duel.respond(typed)
+  expect before_the_night(duel.respond("done")).ends_with("\nThe best was {best}.\n{chances}\n")
+}
