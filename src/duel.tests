@@ -1,6 +1,7 @@
 import ./audit { Auditor }
 import ./city { Votes }
 import ./grid { Block }
+import ./referee
 import ./samples { lead_if_nobody_moves }
 import ./wards { Layout, Ward, ward_name }
 
@@ -811,4 +812,58 @@ test "a review gives the chances of winning the duel, or else of drawing it, if 
   var duel = pairing_second(seed)
   _ = duel.respond(typed)
   expect before_the_night(duel.respond("done")).ends_with("\nThe best was {best}.\n{chances}\n")
+}
+
+// Takes the duel to the player's turn to pair, and follows the hints from one of the pairings. The
+// referee checks each hint, and the review of each finished pairing on the way.
+fn check_pairing_advice(setup: Setup, choice: Size) {
+  var duel = Duel(setup), head_start: Int? = none
+  if setup.first_role == :draw {
+    _ = go_on_after(edit duel, "")
+    head_start = duel.seats.sum(seat => seat.votes.lead(setup.player).sign())
+  }
+
+  :pairing(start) = copy duel.phase else panic("it's the player's turn to pair")
+  records = referee.play_out(duel.outlook, setup.player, start.map, head_start)
+  _ = duel.respond(report.pair_names(records[choice % records.size].pairs))
+  loop {
+    :pairing(turn) = copy duel.phase else panic("it's still their turn")
+    if start.map.pairings.has(turn.pairs) {
+      var handed_in = copy duel
+      review = before_the_night(handed_in.respond("done")).trim().lines()
+      referee.check_judgment(records, turn.pairs, review[2..])
+    }
+
+    hint = duel.respond("hint")
+    referee.check_pairing_hint(records, turn.pairs, hint)
+    advice = hint.strip_prefix("Try ") else break
+    _ = duel.respond(advice.cut('.').0)
+  }
+}
+
+test "in either election, the advice on a pairing agrees with playing out every night" (
+  seed: Size,
+  player: Party,
+  first_role: Role,
+  limit: Percent?,
+  inherits: Bool,
+  choice: Size,
+) {
+  set_time_limit(120s)
+  check_pairing_advice(Setup { seed, player, level: :easy, first_role, limit, inherits }, choice)
+}
+
+test "the advice on a second pairing is as good at every level, whoever would win on level seats" {
+  set_time_limit(120s)
+  seed = each(4826, 2, 1970)  // The Otters, the Wrens and neither have fewer voters.
+  setup = Setup { seed, player: each(Party.all), level: each(Level.all), first_role: :draw }
+  check_pairing_advice(setup, 0)
+}
+
+test "the advice on a second pairing is the same, however the night will go" {
+  var duel = pairing_second(each(75, 3188, 23))
+  var twin = with_another_night(duel, 1)
+  expect twin.respond("hint") == duel.respond("hint")
+  expect before_the_night(play_turn(edit twin)) == before_the_night(play_turn(edit duel))
+  expect twin.outlook.city != duel.outlook.city
 }
