@@ -22,6 +22,10 @@
 11. Under a limit, no election is held on a map with a ward that was out of range when it was handed
     in, whoever drew it.
 12. There's always a lawful map to hand in, and the limit is widened no further than that needs.
+13. In the second election, I'm never told that no pairing has better odds than mine when another is
+    likelier to win the duel.
+14. Advice uses nothing about the night but the posted trends, and no answer takes over two seconds,
+    whatever draft I've typed.
 
 ## Other rules
 - A duel is two elections, and more seats over both win it. Level seats go to the party with fewer
@@ -55,7 +59,6 @@
 - `swap` takes any two blocks, touching or not. If they're in one ward, or are the same block, it
   changes nothing and leaves nothing to undo.
 - Between the elections, `census` shows the morning's households on the map that has just voted.
-- No answer takes over two seconds.
 - The city's number is shown from the start, so that a class can share a city, even though replaying
   it gives away its nights.
 - Blocks that meet only at a corner don't touch.
@@ -68,13 +71,18 @@
 - A seed fixes the city, the trends and the nights, whatever the other options and moves are.
 - Between the elections, `done` goes on to the second, as Enter does.
 - The end of the input leaves the duel, as `quit` does, with exit code 0. Nothing is saved.
-- Hints are free and unlimited. They use only the city and the posted trends, as the computer does.
-- The best pairing is the one with the largest expected lead in seats, so it may prefer a vacant
-  seat to a lost one.
+- Hints are free and unlimited.
+- My best pairing in the first election is the one with the largest expected lead in seats, so it
+  may prefer a vacant seat to a lost one. The computer pairs that way in both elections, and expects
+  me to, so in the second it may expect a pairing that isn't my best.
+- Of equally good pairings, `hint` leads to one that keeps most of my pairs.
+- In the second election, a line under "The best was ..." gives its chance of winning the duel and
+  mine, if its was larger. Otherwise it gives our chances of a draw, if its was larger. If neither
+  was, there's no such line.
 - At every level the computer starts from the clerk's draft, unless it inherits a map. A better map
   is one with a larger expected lead in seats against the best pairing, and the easy level judges
   that as if nobody would move. Easy stays clearly weaker than normal, and normal than hard, with or
   without a limit.
-- Expected seats are shown to two places but compared exactly, so a better pairing or a hint may
-  show the same numbers as what you have.
-- A chance of winning is rounded down, so 100% is certain. A small one is shown as <1%, and not 0%.
+- Expected seats are shown to two places and chances as whole percents, but both are compared
+  exactly, so a better pairing or a hint may show the same numbers as what you have.
+- A chance is rounded down, so 100% is certain. A small one is shown as <1%, and not 0%.

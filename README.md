@@ -41,6 +41,19 @@ trends.
 In the results, *proportional* is the number of seats that a party's share of the votes would earn.
 A vote is *wasted* if its party didn't win that seat, or already had just over half of the votes.
 
+## What the advice goes by
+
+When you pair in the **second** election, `hint` and the judgment after `done` go by your **chance
+of winning the duel**, at every level. That counts the first election's seats and the rule for level
+seats, over all the nights that the trends allow. Of pairings that tie, the best has the largest
+chance of a drawn duel, and then the largest expected lead in seats. So it may be one that expects
+to trail. If you gave up some chance of winning, or else of drawing, the judgment says how much.
+
+All other advice goes by your **expected lead in seats** in that election alone. That's `hint` and
+the judgment when you pair in the first election, and `test` and `hint` whenever you draw. The
+computer plays for expected seats in both elections too, and expects you to. The odds on the board
+and in `options` are those of winning one district.
+
 ## Equal wards
 
 `--limit N` takes a whole percent from 10 to 50. Every ward's households must then be within N% of a

@@ -1,14 +1,17 @@
 // Explains the choices to the player, using only what's known before the night.
 import ./city { Party }
 import ./computer { Level }
+import ./election { Seat }
 import ./forecast { Outlook }
 import ./grid { block_name }
 import ./limit { Limit }
 import ./mapmaker
 import ./mender
 import ./pairs { Pairs }
-import ./report { pair_name, pair_names }
-import ./strategy { Worth }
+import ./report { chance, pair_name, pair_names }
+import ./stakes { Merit }
+import ./strategy
+import ./trends
 import ./ward_map { Districts, WardMap }
 import ./wards { Layout, ward_name }
 
@@ -26,19 +29,42 @@ pub fn review_map(outlook: Outlook, player: Party, districts: Districts) -> Text
 }
 
 // Sets the player's pairing beside the one that the computer anticipated, and the best there was.
-pub fn review_pairing(outlook: Outlook, player: Party, level: Level, chosen: Districts) -> Text {
+// `earlier` has the first election's seats, if this is the second.
+pub fn review_pairing(
+  outlook: Outlook,
+  player: Party,
+  earlier: [Seat],
+  level: Level,
+  chosen: Districts,
+) -> Text {
+  proved require trends.can_follow(outlook.city, outlook.trends) and outlook.city.is_countable()
+
   anticipated = computer.pair(level, outlook, player, chosen.map).pairs
   var text = "The {player.rival().title} drew this map expecting "
   text += if anticipated == chosen.pairs { "just that pairing" } else { pair_names(anticipated) }
   text += ".\nYou can expect {expectation(outlook, player, chosen)}.\n"
 
-  worth = Worth.expected(outlook, player, chosen.map)
-  best = strategy.best_districts(chosen.map, worth)
-  if worth.total(chosen.pairs) == worth.total(best.pairs) {
-    return text + "No pairing had better odds than yours.\n"
+  best = stakes.best_pairing(outlook, player, earlier, chosen.map, Pairs())
+  top = stakes.merit(outlook, player, earlier, best)
+  own = stakes.merit(outlook, player, earlier, chosen)
+  if own == top { return text + "No pairing had better odds than yours.\n" }
+
+  text += "The best was {pair_names(best.pairs)}, for {expectation(outlook, player, best)}.\n"
+  text + chances_missed(top, own, outlook.night_count())
+}
+
+// It's empty if the best pairing only had a larger expected lead.
+fn chances_missed(top: Merit, own: Merit, nights: Int) -> Text {
+  (ending, its, yours) = if top.duels_won > own.duels_won {
+    ("winning", top.duels_won, own.duels_won)
+  } else if top.duels_drawn > own.duels_drawn {
+    ("drawing", top.duels_drawn, own.duels_drawn)
+  } else {
+    return ""
   }
 
-  text + "The best was {pair_names(best.pairs)}, for {expectation(outlook, player, best)}.\n"
+  "Its chance of {ending} the duel was {chance(its, nights)}, "
+    + "and yours was {chance(yours, nights)}.\n"
 }
 
 // Shows the strongest answer to a map that the player is still drawing.
@@ -79,13 +105,17 @@ pub fn mending_hint(outlook: Outlook, player: Party, draft: Layout, limit: Limit
 }
 
 // Suggests a pair from a best pairing, choosing the one that keeps most of the player's pairs.
-pub fn pairing_hint(outlook: Outlook, player: Party, map: WardMap, so_far: Pairs) -> Text {
-  worth = Worth.expected(outlook, player, map)
-  made = so_far.list()
-  best = map.pairings.max_by(
-    pairs => (worth.total(pairs), pairs.list().count(pair => made.has(pair)))
-  ) else panic("a map has a pairing")
-  missing = best.list().filter(pair => not made.has(pair))
+pub fn pairing_hint(
+  outlook: Outlook,
+  player: Party,
+  earlier: [Seat],
+  map: WardMap,
+  so_far: Pairs,
+) -> Text {
+  proved require trends.can_follow(outlook.city, outlook.trends) and outlook.city.is_countable()
+
+  best = stakes.best_pairing(outlook, player, earlier, map, so_far)
+  missing = best.pairs.list().filter(pair => not so_far.list().has(pair))
   (one, other) = missing.first() else return "No pairing has better odds than this one.\n"
   "Try {pair_name(one, other)}.\n"
 }

@@ -247,7 +247,8 @@ fn Duel.obey(edit self, order: Command) -> Text {
       :pair(wanted) => turn.join(wanted)
       :keyword(:undo) => turn.undo()
       :keyword(:options) => return turn.options(@outlook, @setup.player)
-      :keyword(:hint) => return coach.pairing_hint(@outlook, @setup.player, turn.map, turn.pairs)
+      :keyword(:hint) =>
+        return coach.pairing_hint(@outlook, @setup.player, @seats, turn.map, turn.pairs)
       :keyword(:done) => return @answer_pairing(turn.finish())
       :blank => {}
       else => fail Refusal { message: "You're pairing wards now, as in AB. Type help for more." }
@@ -286,7 +287,7 @@ fn Duel.answer_map(edit self, map: WardMap) -> Text {
 fn Duel.answer_pairing(edit self, districts: Districts) -> Text {
   proved require is_in_force(districts.map.limit, @setup, @outlook.city)
 
-  review = coach.review_pairing(@outlook, @setup.player, @setup.level, districts)
+  review = coach.review_pairing(@outlook, @setup.player, @seats, @setup.level, districts)
   review + "\n" + @hold_election(districts)
 }
 

@@ -366,7 +366,7 @@ test "the options and the review are for the player's party and the chosen level
   expect duel.respond("options") == turn.options(duel.outlook, player)
 
   districts = turn.map.districts(turn.map.pairings[0]) else panic("it's lawful")
-  review = coach.review_pairing(duel.outlook, player, :easy, districts)
+  review = coach.review_pairing(duel.outlook, player, [], :easy, districts)
   expect play_turn(edit duel).starts_with(review)
 }
 

@@ -70,3 +70,10 @@ pub fn Outlook.night_count(self) -> Int {
   for trend in @trends { nights *= trend.most - trend.fewest + 1 }
   nights
 }
+
+// The city after each of those nights.
+pub fn Outlook.mornings(self) -> List<City> {
+  proved require trends.can_follow(@city, @trends) and @city.is_countable()
+
+  trends.all_nights(@trends).map(moves => trends.after_moves(@city, moves))
+}

@@ -60,10 +60,10 @@ fn leads(forecast: Forecast) -> Text {
   right(signed(forecast.lead_today), 5) + right(morning, 9)
 }
 
-// Only a certain win is 100%, and only an impossible one is 0%.
-fn chance(forecast: Forecast) -> Text {
-  whole_percent = 100 * forecast.nights_won / forecast.nights
-  if whole_percent == 0 and forecast.nights_won > 0 { "<1%" } else { "{whole_percent}%" }
+// Only a certainty is 100%, and only an impossibility is 0%.
+pub fn chance(nights: Int, all_nights: Int) -> Text {
+  whole_percent = 100 * nights / all_nights
+  if whole_percent == 0 and nights > 0 { "<1%" } else { "{whole_percent}%" }
 }
 
 // The city while its wards are being drawn. Under a limit, their households take the room that
@@ -91,7 +91,8 @@ pub const prospects_heading = "    Lead  Morning   Win"
 pub fn prospects(outlook: Outlook, viewer: Party, layout: Layout, one: Ward, other: Ward) -> Text {
   forecast = outlook.forecast(viewer, layout, one, other)
   if one == other { return "{ward_name(one)}  {leads(forecast)}" }
-  "{pair_name(one, other)} {leads(forecast)}{right(chance(forecast), 6)}"
+  win = chance(forecast.nights_won, forecast.nights)
+  "{pair_name(one, other)} {leads(forecast)}{right(win, 6)}"
 }
 
 // The city while its wards are being paired. The districts are listed before the single wards.

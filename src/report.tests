@@ -38,17 +38,8 @@ test "a district's line has its lead, the morning's range and the chance of a wi
 }
 
 test "a chance is never rounded to a certainty" {
-  forecast = Forecast {
-    lead_today: 0,
-    lowest_lead: -9,
-    highest_lead: 9,
-    nights: 625,
-    nights_won: 1,
-    nights_lost: 1,
-  }
-
-  expect chance(forecast) == "<1%"
-  expect chance(Forecast { ..forecast, nights_won: 624 }) == "99%"
+  expect chance(1, 625) == "<1%"
+  expect chance(624, 625) == "99%"
 }
 
 test "a trend is posted as a range, and reported as a number" {

@@ -79,6 +79,19 @@ pub fn roll(trends: [Trend], edit rng: Rng) -> List<Move> {
   trends.map(trend => Move { trend, households: rng.between(trend.fewest, trend.most) })
 }
 
+// Lists each way that the night could go. They're all equally likely.
+pub fn all_nights(trends: [Trend]) -> List<List<Move>> {
+  trend = trends.last() else return [[]]
+  var nights = List<List<Move>>()
+  for moves in all_nights(trends[..trends.size - 1]) {
+    for households in trend.fewest..=trend.most {
+      nights.push(moves + [Move { trend, households }])
+    }
+  }
+
+  nights
+}
+
 // Returns how many of a party's households a move brings to a block, less those that it takes away.
 pub spec fn arrivals(move: Move, party: Party, block: Block) -> Int {
   if move.trend.party != party { return 0 }
