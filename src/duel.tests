@@ -867,3 +867,40 @@ test "the advice on a second pairing is the same, however the night will go" {
   expect before_the_night(play_turn(edit twin)) == before_the_night(play_turn(edit duel))
   expect twin.outlook.city != duel.outlook.city
 }
+
+test "of the nearest lawful maps, the hint gives the one that's best for the player" {
+  (seed, limit, pairing, map, moved, seats) = each(
+    (
+      215,
+      20,
+      "AB CD EH FG IJ KL",
+      "AABCCD ABBCED FFFEED GGGHHH IIILJJ KKKLLL",
+      "1 block",
+      "2.00 seats to their 4.00",
+    ),
+    (
+      91,
+      10,
+      "AB CE DF GH IL JK",
+      "AAABEC DDBBEC DFFFEC GGKHHI GJKKHI JJLLLI",
+      "5 blocks",
+      "1.86 seats to their 3.99",
+    ),
+    (
+      43,
+      50,
+      "AB CD EF GH IK JL",
+      "ABBCDD ABBCCD EFFCGH EJIGGH JJIGKH LLIKKH",
+      "1 block",
+      "2.60 seats to their 3.20",
+    ),
+  )
+  var duel = inheriting_duel(seed, :pair, limit: limit)
+  _ = go_on_after(edit duel, pairing)
+  expect duel.respond("hint") == """
+    Try map {map}.
+    That moves {moved}, the fewest that can bring every ward into range.
+    You could then expect {seats}.
+
+    """
+}
