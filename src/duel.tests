@@ -904,3 +904,30 @@ test "of the nearest lawful maps, the hint gives the one that's best for the pla
 
     """
 }
+
+// The referee is too slow for a long mend, so the draft is a lawful map after a few random changes.
+test "no lawful map is nearer than the hinted mend, and none that's as near is better" (
+  seed: Size,
+  player: Party,
+  limit: Percent,
+) {
+  set_time_limit(120s)
+  var duel = Duel(Setup { seed, player, level: :easy, first_role: :pair, limit, inherits: true })
+  _ = play_turn(edit duel)
+  _ = duel.respond("")
+  mend_if_asked(edit duel)
+
+  :drawing(turn) = copy duel.phase else panic("the player draws second")
+  var rng = random.new(seed), draft = copy turn.draft
+  while draft.moves_to(turn.draft) < 3 {
+    var changed = copy draft
+    changed.ward_of[rng.below(36)] = rng.below(12)
+    draft = WardMap.accept(changed).layout catch _ { continue }
+    if ward_map.keeps_limit(draft, turn.limit) { continue }
+
+    _ = duel.respond("map {draft.letters()}")
+    hint = duel.respond("hint")
+    referee.check_mending_hint(duel.outlook, player, draft, turn.limit, hint)
+    expect with_another_night(duel, 1).respond("hint") == hint
+  }
+}

@@ -2,11 +2,12 @@
 // code for forecasting, counting or choosing.
 import ./city { Party }
 import ./forecast { Outlook }
+import ./limit { Limit }
 import ./pairs { Pairs }
 import ./report
 import ./samples { every_night }
 import ./ward_map { WardMap }
-import ./wards { Layout, ward_count }
+import ./wards { Layout, all_wards, ward_count }
 
 // What a pairing brings the player, added up over every night.
 pub data Record {
@@ -105,4 +106,58 @@ pub fn check_judgment(records: [Record], chosen: Pairs, judgment: [Str]) {
 fn chances_line(ending: Str, best: Int, own: Int, nights: Int) -> Text {
   shown = [best, own].map(n => if 0 < 100 * n < nights { "<1" } else { "{100 * n / nights}" })
   "Its chance of {ending} the duel was {shown[0]}%, and yours was {shown[1]}%."
+}
+
+// Lists the layouts that are lawful after exactly this many more blocks have changed ward, if none
+// is after fewer. A faulty ward stays so until it gains or loses a block, and a move touches two.
+fn mends(draft: Layout, limit: Limit?, moves: Int) -> Set<Layout> {
+  faulty = all_wards.filter(
+    ward => (ward_map.range_fault(draft, ward, limit) else ward_map.shape_fault(draft, ward))
+      is not none
+  )
+  var found = Set<Layout>()
+  if faulty.size > 2 * moves { return found }
+  if moves == 0 {
+    _ = WardMap.accept(draft, limit) catch _ { return found }
+    return Set.of([draft])
+  }
+
+  for block, from in draft.ward_of {
+    for to in all_wards {
+      if to == from or (faulty.first() is some(ward) and ward != from and ward != to) { continue }
+      if faulty.count(ward => ward != from and ward != to) > 2 * (moves - 1) { continue }
+      var layout = copy draft
+      layout.ward_of[block] = to
+      found.add_all(mends(layout, limit, moves - 1))
+    }
+  }
+
+  found
+}
+
+// The player's lead in seats over every night, against the pairing that's worst for them.
+fn sure_lead(outlook: Outlook, player: Party, layout: Layout) -> Int {
+  play_out(outlook, player, WardMap.accept(layout), none)
+      .map(record => record.seats_won - record.seats_lost)
+      .min()
+    else panic("a map has a pairing")
+}
+
+// The hinted map has to be lawful, and no other may be nearer, or as near and better.
+pub fn check_mending_hint(
+  outlook: Outlook,
+  player: Party,
+  draft: Layout,
+  limit: Limit?,
+  hint: Str,
+) {
+  hinted = samples.layout_of(hint.strip_prefix("Try map ")?.cut('.').0 else panic("it's a map"))
+  moves = draft.moves_to(hinted)
+  expect hint.contains("That moves {moves} block")
+  for fewer in 0..moves { expect mends(draft, limit, fewer).is_empty() }
+
+  rivals = mends(draft, limit, moves).keys()
+  expect rivals.has(hinted)
+  expect sure_lead(outlook, player, hinted)
+    == rivals.map(layout => sure_lead(outlook, player, layout)).max()
 }
