@@ -1,10 +1,7 @@
 # Notes
 
 ## Open questions
-- With `--inherit` and `--limit`, what should happen when the night leaves the first map out of the
-  second election's range? The ticket lets an inherited map be handed in as it is, and rule 11
-  forbids that. The rule is kept, so whoever inherits such a map has to mend it first, as described
-  below. The alternatives were to excuse it from the limit, or to go back to the clerk's draft.
+None.
 
 ## Rules that always hold
 1. Every block belongs to exactly one ward, and every ward is in one piece.
@@ -26,6 +23,8 @@
     likelier to win the duel.
 14. Advice uses nothing about the night but the posted trends, and no answer takes over two seconds,
     whatever draft I've typed.
+15. The hinted mend is lawful, no lawful map moves fewer blocks, and none that moves as few gives me
+    a larger expected lead.
 
 ## Other rules
 - A duel is two elections, and more seats over both win it. Level seats go to the party with fewer
@@ -46,13 +45,15 @@
   The player gets it with its letters unchanged and nothing to undo. In the first election, only the
   rules' explanation differs.
 - An inherited map is held to the second election's limit, which is the same as without `--inherit`.
-  If it's out of range, the briefing says so, in either role.
+  If it's out of range, the briefing says so, in either role. It then has to be mended, and the
+  limit is never widened or waived to spare it.
 - The player still gets an out-of-range map as it was, and `done` and `test` refuse it. In that
-  turn, if a draft's only faults are its households, `hint` gives the nearest lawful map to type.
-- The computer's starting draft is the nearest lawful map to the one that it inherits, which is that
+  turn, if a draft's only faults are its households, `hint` gives a nearest lawful map to type.
+- The computer's starting draft is a nearest lawful map to the one that it inherits, which is that
   map itself if it's in range. So its map may be worse than one that it couldn't lawfully keep.
-- The nearest lawful map gives the fewest blocks to other wards. Like the clerk's draft, it's chosen
-  by the number of households, never by party or trends.
+- A nearest lawful map gives the fewest blocks to other wards. If there are several, the computer's
+  is chosen by the number of households, never by party or trends. The hint's has my largest
+  expected lead against the other side's best pairing, and a tie always goes the same way.
 - Otherwise under a limit, a hint is the best change of one block or swap of two. Of equally good
   ones, a single block comes before a swap, and then the first in reading order. With no limit,
   neither the hints nor the computer try swaps.
@@ -81,8 +82,8 @@
   was, there's no such line.
 - At every level the computer starts from the clerk's draft, unless it inherits a map. A better map
   is one with a larger expected lead in seats against the best pairing, and the easy level judges
-  that as if nobody would move. Easy stays clearly weaker than normal, and normal than hard, with or
-  without a limit.
+  that as if nobody would move, even where that spoils a map that it inherits. Easy stays clearly
+  weaker than normal, and normal than hard, with or without a limit.
 - Expected seats are shown to two places and chances as whole percents, but both are compared
   exactly, so a better pairing or a hint may show the same numbers as what you have.
 - A chance is rounded down, so 100% is certain. A small one is shown as <1%, and not 0%.

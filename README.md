@@ -80,8 +80,9 @@ election, trends and nights with it or without it.
 Under a limit, the second election's range applies to an inherited map too, and the night often puts
 it out of range: nearly always at 10%, and over a third of the time at 50%. The briefing then says
 so, and the map has to be mended before it's handed in. You can mend it by hand, or type `hint` for
-the lawful map that moves the fewest blocks. The computer mends yours in that same way, and then
-improves on the mended map.
+a lawful map that moves the fewest blocks. Of those, it gives one with your largest expected lead in
+seats, against the other side's best pairing. The computer also mends yours by moving the fewest
+blocks, but without looking at the parties, and then improves on the mended map.
 
 ## What's proved
 

@@ -95,6 +95,15 @@ pub fn secured_lead(outlook: Outlook, mapmaker: Party, map: WardMap) -> F64 {
   -F64(worth.total(strategy.best_districts(map, worth).pairs)) / F64(outlook.night_count())
 }
 
+// Of the nearest lawful maps, returns the first that secures the largest lead. This is advice for
+// the player. The computer starts from `mended_map`, which takes no notice of the parties.
+pub fn best_mend(outlook: Outlook, mapmaker: Party, draft: Layout, limit: Limit?) -> WardMap {
+  claim result.limit == limit
+
+  mends = mender.nearest_maps(draft, limit, wants_all: true)
+  mends.max_by(map => secured_lead(outlook, mapmaker, map)) else panic("there's always a mend")
+}
+
 // The smallest changes to a map, which are those that a hint suggests.
 pub type Change = assign(Block, Ward) | swap(Block, Block)
 

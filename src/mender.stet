@@ -12,14 +12,21 @@ pub fn nearest_map(layout: Layout, limit: Limit?) -> WardMap {
   claim result.limit == limit
   claim if is_lawful_map(layout, limit) { result.layout == layout }
 
-  WardMap.accept(layout, limit) catch _ {
-    var search = Search(layout, limit)
-    for moves in 1..=block_count {
-      if search.divide(whole_city, moves) is :found(map) { return map }
-    }
+  WardMap.accept(layout, limit) catch _ { nearest_maps(layout, limit, wants_all: false)[0] }
+}
 
-    panic("some map keeps the limit")
+// Returns all of the lawful maps that tie for nearest, or just the first. Each way of dividing the
+// city is there, though not with every choice of letters.
+pub fn nearest_maps(layout: Layout, limit: Limit?, wants_all: Bool) -> List<WardMap> {
+  claim every map in result { map.limit == limit }
+
+  var search = Search(layout, limit, wants_all)
+  for moves in 0..=block_count {
+    _ = search.divide(whole_city, moves)
+    if not search.found.is_empty() { return search.found }
   }
+
+  panic("some map keeps the limit")
 }
 
 // A set of blocks, with a bit for each.
@@ -46,15 +53,16 @@ data NewWard { blocks: Blocks, letter: Ward? }
 
 type Search {
   limit: Limit?,
+  wants_all: Bool,
   old_wards: List<Blocks>,
   choices: List<List<NewWard>>,  // those in range, under their first block
   made: List<NewWard>,
   dead_ends: Map<Rest, Int>,  // with the most moves that weren't enough
+  found: List<WardMap>,
 }
+  claim every map in @found { map.limit == @limit }
 
-type Outcome = found(WardMap) | no_room | unpairable
-
-fn Search.new(layout: Layout, limit: Limit?) -> Search {
+fn Search.new(layout: Layout, limit: Limit?, wants_all: Bool) -> Search {
   old_wards = all_wards.map(ward => blocks_in(layout.region_of(ward)))
   var choices = List.filled(block_count, List<NewWard>())
   for shape in shapes.all_shapes() {
@@ -68,23 +76,24 @@ fn Search.new(layout: Layout, limit: Limit?) -> Search {
     here.push(NewWard { blocks, letter: none })
   }
 
-  Search { limit, old_wards, choices, made: [], dead_ends: Map() }
+  Search { limit, wants_all, old_wards, choices, made: [], dead_ends: Map(), found: [] }
 }
 
 // Tries each ward that the first of the remaining blocks could be in. A block counts as a move as
-// soon as it can't stay, and there may be this many more.
-fn Search.divide(edit self, rest: Rest, moves: Int) -> Outcome {
+// soon as it can't stay, and there may be this many more. Returns whether there was room for the
+// remaining wards, even if the map then couldn't be paired.
+fn Search.divide(edit self, rest: Rest, moves: Int) -> Bool {
   claim @limit == old @limit
-  claim if result is :found(map) { map.limit == @limit }
 
   if rest.blocks == 0 and rest.wards == 0 {
-    return :found(WardMap.accept(lettered(@made), @limit) catch _ { return :unpairable })
+    @found.push(WardMap.accept(lettered(@made), @limit) catch _ { return true })
+    return true
   }
 
-  if rest.blocks == 0 or rest.wards == 0 { return :no_room }
-  if @dead_ends.get(rest) is some(tried) and moves <= tried { return :no_room }
+  if rest.blocks == 0 or rest.wards == 0 { return false }
+  if @dead_ends.get(rest) is some(tried) and moves <= tried { return false }
 
-  var outcome = Outcome.no_room
+  var has_room = false
   first = rest.blocks.trailing_zeros()
   for ward in @choices[first].filter(each => each.blocks & ~rest.blocks == 0) {
     old_blocks = if ward.letter is some(letter) { @old_wards[letter] } else { 0 }
@@ -101,18 +110,14 @@ fn Search.divide(edit self, rest: Rest, moves: Int) -> Outcome {
     }
 
     @made.push(ward)
-    match @divide(next, moves - moved) {
-      :found(map) => return :found(map)
-      :unpairable => outcome = :unpairable
-      :no_room => {}
-    }
-
+    if @divide(next, moves - moved) { has_room = true }
     _ = @made.pop()
+    if not @wants_all and not @found.is_empty() { break }
   }
 
   // Pairing depends on the earlier wards too, so only a lack of room rules the rest out for good.
-  if outcome is :no_room { @dead_ends[rest] = moves }
-  outcome
+  if not has_room { @dead_ends[rest] = moves }
+  has_room
 }
 
 fn lettered(made: [NewWard]) -> Layout {
