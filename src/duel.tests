@@ -931,3 +931,12 @@ test "no lawful map is nearer than the hinted mend, and none that's as near is b
     expect with_another_night(duel, 1).respond("hint") == hint
   }
 }
+
+test "the referee agrees with a longer mend too" {
+  set_time_limit(120s)
+  var duel = inheriting_duel(91, :pair, limit: 10)
+  _ = go_on_after(edit duel, "AB CE DF GH IL JK")
+  :drawing(turn) = copy duel.phase else panic("the player draws second")
+  hint = duel.respond("hint")
+  referee.check_mending_hint(duel.outlook, :otters, turn.draft, turn.limit, hint)
+}
