@@ -42,14 +42,22 @@ pub fn review_pairing(
   var text = "The {player.rival().title} drew this map expecting "
   text += if anticipated == chosen.pairs { "just that pairing" } else { pair_names(anticipated) }
   text += ".\nYou can expect {expectation(outlook, player, chosen)}.\n"
+  text + judgment(outlook, player, earlier, chosen)
+}
+
+fn judgment(outlook: Outlook, player: Party, earlier: [Seat], chosen: Districts) -> Text {
+  proved require trends.can_follow(outlook.city, outlook.trends) and outlook.city.is_countable()
+  claim if result.starts_with("No pairing") and not earlier.is_empty() {
+    stakes.is_likeliest_to_win(outlook, player, earlier, chosen)
+  }
 
   best = stakes.best_pairing(outlook, player, earlier, chosen.map, Pairs())
   top = stakes.merit(outlook, player, earlier, best)
   own = stakes.merit(outlook, player, earlier, chosen)
-  if own == top { return text + "No pairing had better odds than yours.\n" }
+  if own == top { return "No pairing had better odds than yours.\n" }
 
-  text += "The best was {pair_names(best.pairs)}, for {expectation(outlook, player, best)}.\n"
-  text + chances_missed(top, own, outlook.night_count())
+  "The best was {pair_names(best.pairs)}, for {expectation(outlook, player, best)}.\n"
+    + chances_missed(top, own, outlook.night_count())
 }
 
 // It's empty if the best pairing only had a larger expected lead.
@@ -112,9 +120,15 @@ pub fn pairing_hint(
   so_far: Pairs,
 ) -> Text {
   proved require trends.can_follow(outlook.city, outlook.trends) and outlook.city.is_countable()
+  claim if result.starts_with("No pairing") and not earlier.is_empty() {
+    map.districts(so_far) is some(chosen)
+      and stakes.is_likeliest_to_win(outlook, player, earlier, chosen)
+  }
 
   best = stakes.best_pairing(outlook, player, earlier, map, so_far)
+  if best.pairs == so_far { return "No pairing has better odds than this one.\n" }
+
   missing = best.pairs.list().filter(pair => not so_far.list().has(pair))
-  (one, other) = missing.first() else return "No pairing has better odds than this one.\n"
+  (one, other) = missing.first() else panic("the best pairing isn't the player's")
   "Try {pair_name(one, other)}.\n"
 }

@@ -75,5 +75,10 @@ pub fn Outlook.night_count(self) -> Int {
 pub fn Outlook.mornings(self) -> List<City> {
   proved require trends.can_follow(@city, @trends) and @city.is_countable()
 
+  // No morning that the trends allow is overlooked, and there are no others.
+  claim every morning: City {
+    result.has(morning) == trends.could_wake_as(@city, @trends, morning)
+  }
+
   trends.all_nights(@trends).map(moves => trends.after_moves(@city, moves))
 }

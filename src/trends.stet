@@ -81,12 +81,33 @@ pub fn roll(trends: [Trend], edit rng: Rng) -> List<Move> {
 
 // Lists each way that the night could go. They're all equally likely.
 pub fn all_nights(trends: [Trend]) -> List<List<Move>> {
+  claim every moves: List<Move> { result.has(moves) == follows(moves, trends) }
+
   trend = trends.last() else return [[]]
+  starts = all_nights(trends[..trends.size - 1])
   var nights = List<List<Move>>()
-  for moves in all_nights(trends[..trends.size - 1]) {
-    for households in trend.fewest..=trend.most {
-      nights.push(moves + [Move { trend, households }])
+  for households in trend.fewest..trend.most + 1 {
+    invariant every moves: List<Move> {
+      nights.has(moves)
+        == (follows(moves, trends) and moves[trends.size - 1].households < households)
     }
+
+    longer = starts.map(moves => moves + [Move { trend, households }])
+    prove every moves: List<Move> {
+      if follows(moves, trends) and moves[trends.size - 1].households == households {
+        longer.has(moves)
+      }
+    } by {
+      prove follows(moves[..trends.size - 1], trends[..trends.size - 1])
+      prove starts.has(moves[..trends.size - 1])
+      prove moves == moves[..trends.size - 1] + [Move { trend, households }]
+    }
+
+    prove every moves in longer {
+      follows(moves, trends) and moves[trends.size - 1].households == households
+    }
+
+    nights.append(longer)
   }
 
   nights
