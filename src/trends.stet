@@ -99,12 +99,6 @@ pub fn all_nights(trends: [Trend]) -> List<List<Move>> {
       }
     } by {
       prove follows(moves[..trends.size - 1], trends[..trends.size - 1])
-      prove starts.has(moves[..trends.size - 1])
-      prove moves == moves[..trends.size - 1] + [Move { trend, households }]
-    }
-
-    prove every moves in longer {
-      follows(moves, trends) and moves[trends.size - 1].households == households
     }
 
     nights.append(longer)
