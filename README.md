@@ -131,6 +131,17 @@ The order of play:
   count, and after the second election, the table and the verdict for both.
 - A refused line changes nothing. Nor does asking for advice, help or a census.
 
+Advice:
+
+- When you pair in the second election, `hint` and the judgment say that no pairing has better odds
+  only if no lawful pairing wins the duel on more nights. That's counted on every morning that the
+  trends allow, and no others. That each night counts once is only tested.
+- The map that's hinted for mending a draft is lawful. That none is nearer, and that none as near is
+  better for you, is only tested.
+
+Both hold for the party, the earlier seats and the limit that the advice is asked about. That those
+are the ones in your duel is only tested.
+
 The computer:
 
 - It knows no more about the night than the posted trends say. It pairs by its party and level, your
@@ -152,7 +163,10 @@ so its changes can make a map worse for it.
   test reads the boards, the moves and the tables of whole duels, and counts the votes and the
   households again with code of its own.
 - That hints, `test` and `options` give good advice, and the same advice however the night will go.
-  That includes the hint for mending an inherited map.
+  A referee with code of its own plays out every pairing on every night, and checks the hints, the
+  best pairing that's named, how ties are broken and the chances that are printed. For mends of up
+  to three blocks, and one of five, it tries every map that's as near. Longer mends are compared
+  with those of the same city upside down.
 - That each number in a trend's range is equally likely, and that each party has two trends.
 - That neither party is better to lead. Thousands of cities and their trends are compared with their
   mirror images, in which the parties have swapped places, and the computer plays both alike.

@@ -83,6 +83,8 @@ pub fn best_pairing(
   best = choices.max_by(
     each => (each.merit, each.districts.pairs.list().count(pair => made.has(pair)))
   ) else panic("a map has a pairing")
+
+  // Every pairing is a choice, and merits are compared by their wins first.
   prove every each in choices { each.merit.duels_won <= best.merit.duels_won }
   prove every at, each in choices {
     each.districts.map == map and each.districts.pairs == map.pairings[at]
