@@ -1,9 +1,8 @@
+import ./samples { outlook_of }
+
 // The Otters' lead in households, in the cities that seeds 0 to 1999 give.
 fn first_leads() -> List<Int> {
-  List.filled_by(2000, seed => {
-    var dice = random.stream(seed, 0)
-    City.generate(edit dice).votes().lead(:otters)
-  })
+  List.filled_by(2000, seed => outlook_of(seed).city.votes().lead(:otters))
 }
 
 test "each party has more households in about half of the cities that aren't level" {

@@ -1,8 +1,7 @@
-import ./census { Census }
-import ./city { City, Votes }
+import ./city { Votes }
 import ./election
 import ./samples {
-  every_night, ladder, layout_of, lead_if_nobody_moves, level_city, outlook_of, trend_of,
+  every_night, ladder, layout_of, lead_if_nobody_moves, level_city, limit_of, outlook_of, trend_of,
 }
 import ./trends
 
@@ -27,10 +26,9 @@ test "each level draws better maps than the one below" {
 fn average_gain(level: Level, percent: Int, seeds: Size) -> F64 {
   var total = 0.0
   for seed in 0..seeds {
-    var city_dice = random.stream(seed, 0), dice = random.stream(seed, 1)
-    city = City.generate(edit city_dice)
-    outlook = Outlook { city, trends: trends.post(city, edit city_dice) }
-    asked = Limit { census: Census(city), percent }
+    var dice = random.stream(seed, 1)
+    outlook = outlook_of(seed)
+    asked = limit_of(seed, percent)
     draft = clerks_draft(dice, asked)
     map = draw(level, outlook, :wrens, edit dice, asked)
     expect map.limit is not none and map.limit == draft.limit
@@ -145,7 +143,7 @@ test "the computer mends an inherited map, and gets no wider a limit than the cl
 ) {
   outlook = outlook_of(seed)
   var rng = random.new(seed)
-  asked = Limit { census: Census(outlook.city), percent: each(10, 30) }
+  asked = limit_of(seed, each(10, 30))
   inherited = mapmaker.neutral_map(edit rng).layout
   map = draw(:normal, outlook, :wrens, edit rng, asked, inherited)
   expect map.limit == clerks_draft(rng, asked).limit

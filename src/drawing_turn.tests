@@ -1,4 +1,4 @@
-import ./samples { ladder, layout_of, limit_of, unpairable }
+import ./samples { ladder, layout_of, limit_of, uneven, unpairable }
 
 test "a block that joins a ward leaves its old one, until that's undone" {
   var turn = DrawingTurn(ladder())
@@ -28,8 +28,6 @@ test "a map that can't be paired can't be handed in" {
   turn.redraw(layout_of(unpairable))
   expect turn.finish() fails Refusal { message: "These wards can't all be paired with neighbors." }
 }
-
-const uneven = "ABBCCD AEEFCD GGEFHD IGEJHH IIIJJH KKKLLL"
 
 test "a limit names each ward that's out of range, in letter order" {
   expect DrawingTurn(layout_of(uneven), limit_of(2, 10)).status() == """

@@ -2,7 +2,7 @@ import ./audit { Auditor }
 import ./city { Votes }
 import ./grid { Block }
 import ./referee
-import ./samples { lead_if_nobody_moves }
+import ./samples { ladder, lead_if_nobody_moves, uneven }
 import ./wards { Layout, Ward, ward_name }
 
 fn new_duel(seed: Size, first_role: Role, level: Level = :easy) -> Duel {
@@ -12,8 +12,6 @@ fn new_duel(seed: Size, first_role: Role, level: Level = :easy) -> Duel {
 fn limited_duel(seed: Size, first_role: Role, limit: Percent) -> Duel {
   Duel(Setup { seed, player: :otters, level: :normal, first_role, limit })
 }
-
-const strips = "map AAABBB CCCDDD EEEFFF GGGHHH IIIJJJ KKKLLL"
 
 // Follows the hint for an inherited map that's out of range.
 fn mend_if_asked(edit duel: Duel) {
@@ -25,9 +23,9 @@ fn mend_if_asked(edit duel: Duel) {
 // Finishes the player's turn in a lawful way, and returns what the game then prints.
 fn play_turn(edit duel: Duel) -> Text {
   if duel.phase is :drawing(_) {
-    _ = duel.respond(strips)
+    _ = duel.respond("map {ladder().letters()}")
 
-    // A limit may rule the strips out, but never the clerk's draft.
+    // A limit may rule the ladder out, but never the clerk's draft.
     if duel.setup.limit is not none {
       while duel.respond("undo") != "There's nothing to undo.\n" {}
       mend_if_asked(edit duel)
@@ -171,7 +169,7 @@ test "undo takes back a change in either role, and a refused line leaves nothing
 
 test "a swap is one change, and within a ward it's none" {
   var duel = new_duel(2, :draw)
-  board = duel.respond(strips)
+  board = duel.respond("map {ladder().letters()}")
   expect duel.respond("swap c2 a3").contains("This map is lawful, and can be paired in 12 ways.")
   expect duel.phase is :drawing(turn)
     and turn.draft == samples.layout_of("AAABBB CCEDDD CEEFFF GGGHHH IIIJJJ KKKLLL")
@@ -189,7 +187,7 @@ test "help lists swap, which is only for drawing" {
 
 test "a census shows the households of each block and ward" {
   var duel = new_duel(2, :draw)
-  _ = duel.respond(strips)
+  _ = duel.respond("map {ladder().letters()}")
   expect duel.respond("help").contains("census")
   expect duel.respond("census") == """
           a       b       c       d       e       f      Ward  Households
@@ -279,6 +277,10 @@ test "a pairing is what was typed, less what was undone" (edits: List<Edit>) {
 
     expect duel.phase is :pairing(turn) and turn.pairs.list() == pairings.last()
   }
+}
+
+test "a duel begins with the city and the trends that the samples give its seed" (seed: Size) {
+  expect new_duel(seed, :draw).outlook == samples.outlook_of(seed)
 }
 
 test "a seed gives the same nights, however the duel is played" (
@@ -480,7 +482,7 @@ test "the second election's limit is widened only if it has to be" {
 test "done, test and hint refuse a draft that's out of range" {
   var duel = limited_duel(2, :draw, 10)
   expect duel.respond("show").contains("This map is lawful")
-  board = duel.respond("map ABBCCD AEEFCD GGEFHD IGEJHH IIIJJH KKKLLL")
+  board = duel.respond("map {uneven}")
   refusal = duel.respond(each("done", "test", "hint"))
   expect refusal.starts_with("Ward A has 29 households, and must have 41 to 49.\n")
   expect refusal.lines().size == 7 and board.ends_with(refusal)
@@ -489,7 +491,8 @@ test "done, test and hint refuse a draft that's out of range" {
 
 test "under a limit, the drawing board gives each ward's households" {
   var duel = limited_duel(2, :draw, 10)
-  expect duel.respond(strips).contains("This map is lawful, and can be paired in 13 ways.")
+  expect duel.respond("map {ladder().letters()}")
+    .contains("This map is lawful, and can be paired in 13 ways.")
   expect duel.respond("swap c2 a3").ends_with("""
           a       b       c       d       e       f      Blocks Homes Lead  Morning
       ┌───────────────────────┬───────────────────────┐  A    3    46   -2       -2
@@ -516,7 +519,7 @@ test "under a limit, a hint may be a swap" {
     (2, "No single block or swap improves this map, but moving several might.\n"),
   )
   var duel = limited_duel(seed, :draw, 20)
-  _ = duel.respond(strips)
+  _ = duel.respond("map {ladder().letters()}")
   expect duel.respond("hint") == hint
 }
 
@@ -556,7 +559,7 @@ test "wards that drift out of range are named under the districts, and void noth
     (50, "Every ward is still within the limit.\n"),
   )
   var duel = limited_duel(2, :draw, limit), unlimited = new_duel(2, :draw, :normal)
-  _ = duel.respond(strips)
+  _ = duel.respond("map {ladder().letters()}")
   results = duel.respond("done")
   expect results.contains("KL            54     28  Otters\n{line}\n")
   expect results.replace(line, "") == play_turn(edit unlimited)
@@ -646,11 +649,11 @@ test "the easy level inherits the map too" {
 test "the computer improves on the map that it inherits" {
   set_time_limit(120s)
   var duel = inheriting_duel(4, :draw, each(Level.normal, Level.hard))
-  _ = go_on_after(edit duel, strips)
+  _ = go_on_after(edit duel, "map {ladder().letters()}")
   d1_in_a = samples.layout_of("AAAABB CCCDDD EEEFFF GGGHHH IIIJJJ KKKLLL")
-  expect duel.wrens_lead(samples.ladder()).to_fixed(3) == "-2.698"
+  expect duel.wrens_lead(ladder()).to_fixed(3) == "-2.698"
   expect duel.wrens_lead(d1_in_a).to_fixed(3) == "-1.286"
-  expect duel.wrens_lead(duel.layout()) > duel.wrens_lead(samples.ladder())
+  expect duel.wrens_lead(duel.layout()) > duel.wrens_lead(ladder())
 }
 
 test "the player's letters are inherited, but the computer puts them in reading order" {
@@ -686,7 +689,8 @@ test "the player can't hand in an inherited map that has drifted out of range" {
 test "the computer says so when it had to mend the map that it inherited" {
   (limit, next_line) = each((20, "It was out of range by now, so they mended it first."), (50, ""))
   var duel = inheriting_duel(2, :draw, limit: limit)
-  expect go_on_after(edit duel, strips).lines()[1..3] == ["They started from your map.", next_line]
+  expect go_on_after(edit duel, "map {ladder().letters()}").lines()[1..3]
+    == ["They started from your map.", next_line]
 }
 
 test "inheriting changes only the rules in the first election, and never the trends or the limit" (
@@ -729,7 +733,7 @@ test "a hint mends an inherited map, as one change that can be undone" {
 
 test "a hint mends only the second election's draft, and only its households" {
   var duel = inheriting_duel(2, :draw, limit: 10)
-  _ = duel.respond("map ABBCCD AEEFCD GGEFHD IGEJHH IIIJJH KKKLLL")
+  _ = duel.respond("map {uneven}")
   expect duel.respond("hint") == duel.respond("done")
 
   duel = inheriting_duel(2, :pair, limit: 10)
@@ -737,7 +741,7 @@ test "a hint mends only the second election's draft, and only its households" {
   _ = duel.respond("")
   _ = duel.respond("A f6")
   expect duel.respond("hint") == duel.respond("done")
-  _ = duel.respond("map ABBCCD AEEFCD GGEFHD IGEJHH IIIJJH KKKLLL")
+  _ = duel.respond("map {uneven}")
   mend_if_asked(edit duel)
   expect duel.respond("done").contains("BOTH ELECTIONS")
 }

@@ -1,7 +1,7 @@
 import random { Rng }
 import ./election
 import ./mapmaker
-import ./samples { every_night, ladder, level_city, rungs, trend_of }
+import ./samples { every_night, ladder, level_city, outlook_of, rungs, trend_of }
 import ./ward_map { Districts }
 
 test "rivals who arrive can tie a district or take it" {
@@ -36,8 +36,8 @@ test "a forecast matches holding the election after every possible night" (
   is_random_map: Bool,
 ) {
   var rng = random.new(seed)
-  city = City.generate(edit rng)
-  outlook = Outlook { city, trends: trends.post(city, edit rng) }
+  outlook = outlook_of(seed)
+  city = outlook.city
   districts = if is_random_map { random_districts(edit rng) } else { rungs() }
   results = every_night(outlook.trends)
     .map(moves => election.count(districts, trends.after_moves(city, moves)))

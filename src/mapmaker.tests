@@ -1,5 +1,5 @@
 import ./census { Census }
-import ./samples { outlook_of }
+import ./samples { limit_of, outlook_of }
 import ./trends
 
 test "the search never returns a worse map than it was given" (seed: Int, party: Party, steps: u8) {
@@ -70,7 +70,7 @@ test "under a limit, no block or swap does better than the suggested change" (
 ) {
   outlook = outlook_of(seed)
   var rng = random.new(seed)
-  map = neutral_map(edit rng, Limit { census: Census(outlook.city), percent: each(10, 30) })
+  map = neutral_map(edit rng, limit_of(seed, each(10, 30)))
   var layouts = List<Layout>()
   for block in grid.all_blocks {
     for other in grid.all_blocks {
@@ -91,9 +91,10 @@ test "under a limit, no block or swap does better than the suggested change" (
 }
 
 test "under a limit, the shortest search takes a swap if no single block would gain" {
-  outlook = outlook_of(each(0..20))
+  seed = each(0..20)
+  outlook = outlook_of(seed)
   var rng = random.new(0)
-  start = neutral_map(edit rng, Limit { census: Census(outlook.city), percent: 20 })
+  start = neutral_map(edit rng, limit_of(seed, 20))
   found = best_single_change(outlook, :wrens, start) else return
   expect found.change is :swap(_, _)
   expect improve(outlook, :wrens, start, 0, edit rng) == relettered(found.map)
@@ -109,8 +110,7 @@ test "the best mend is as near and as good with the city upside down" (
   var rng = random.new(seed)
   draft = neutral_map(edit rng).layout
   outlook = outlook_of(seed)
-  rule = surveyor.tightest_map(Limit { census: Census(outlook.city), percent }).limit
-    else panic("it was asked for")
+  rule = surveyor.tightest_map(limit_of(seed, percent)).limit else panic("it was asked for")
 
   var turned = copy outlook, turned_draft = copy draft
   turned.city.blocks.reverse()

@@ -26,6 +26,9 @@ pub fn rungs() -> Districts {
 // Every ward has a lawful shape, but C, H, I and J have only three neighbors among them.
 pub const unpairable = "CCCGHH LLLGGG JJLBBE KKFAEE IKFAAA IKDDDD"
 
+// It's lawful with no limit, but its wards of 2 and 4 blocks are out of range under a tight one.
+pub const uneven = "ABBCCD AEEFCD GGEFHD IGEJHH IIIJJH KKKLLL"
+
 // Every block has ten households of each party.
 pub fn level_city() -> City {
   City { blocks: [Votes { otters: 10, wrens: 10 }; block_count] }
@@ -35,16 +38,16 @@ pub fn trend_of(party: Party, from: Block, to: Block, fewest: Size, most: Size) 
   Trend { party, from, to, fewest, most, lure: :tram }
 }
 
+// The city and the trends that a duel with this seed begins with.
 pub fn outlook_of(seed: Int) -> Outlook {
-  var rng = random.new(seed)
+  var rng = random.stream(seed, 0)
   city = City.generate(edit rng)
   Outlook { city, trends: trends.post(city, edit rng) }
 }
 
-// A limit for the city that a duel with this seed begins in.
-pub fn limit_of(seed: Size, percent: Int) -> Limit {
-  var rng = random.stream(seed, 0)
-  Limit { census: Census(City.generate(edit rng)), percent }
+// A limit for that city.
+pub fn limit_of(seed: Int, percent: Int) -> Limit {
+  Limit { census: Census(outlook_of(seed).city), percent }
 }
 
 // Lists every way that the night could go.
