@@ -5,24 +5,45 @@ import ./referee
 import ./samples { ladder, lead_if_nobody_moves, uneven }
 import ./wards { Layout, Ward, ward_name }
 
-fn new_duel(seed: Size, first_role: Role, level: Level = :easy) -> Duel {
-  Duel(Setup { seed, player: :otters, level, first_role })
+// Starting a duel, and looking inside it.
+
+pub fn new_duel(
+  seed: Size,
+  first_role: Role,
+  level: Level,
+  player: Party = :otters,
+  limit: Percent? = none,
+  inherits: Bool = false,
+) -> Duel {
+  Duel(Setup { seed, player, level, first_role, limit, inherits })
 }
 
-fn limited_duel(seed: Size, first_role: Role, limit: Percent) -> Duel {
-  Duel(Setup { seed, player: :otters, level: :normal, first_role, limit })
+// Returns the same duel, with other dice for the coming night.
+pub fn with_another_night(duel: Duel, seed: Size) -> Duel {
+  Duel { ..duel, setup: Setup { ..duel.setup, seed }, city_dice: random.new(seed) }
 }
 
-// Follows the hint for an inherited map that's out of range.
-fn mend_if_asked(edit duel: Duel) {
-  if not duel.respond("show").contains("households, and must have") { return }
-  advice = duel.respond("hint").strip_prefix("Try ")?.cut('.').0 else panic("there's a hint")
-  expect duel.respond(advice).contains("This map is lawful")
+pub fn drawing_turn_of(duel: Duel) -> DrawingTurn {
+  if duel.phase is :drawing(turn) { turn } else { panic("it's not the player's turn to draw") }
 }
 
-// Finishes the player's turn in a lawful way, and returns what the game then prints.
-fn play_turn(edit duel: Duel) -> Text {
-  if duel.phase is :drawing(_) {
+pub fn pairing_turn_of(duel: Duel) -> PairingTurn {
+  if duel.phase is :pairing(turn) { turn } else { panic("it's not the player's turn to pair") }
+}
+
+// The wards on the board, in either role.
+pub fn current_layout(duel: Duel) -> Layout {
+  if duel.phase is :drawing(turn) { turn.draft } else { pairing_turn_of(duel).map.layout }
+}
+
+// Playing it.
+
+// Types this line and then `done`, and returns what the game then prints. With no line, it finishes
+// the player's turn in some lawful way.
+pub fn play_turn(edit duel: Duel, line: Str? = none) -> Text {
+  if line is some(typed) {
+    _ = duel.respond(typed)
+  } else if duel.phase is :drawing(_) {
     _ = duel.respond("map {ladder().letters()}")
 
     // A limit may rule the ladder out, but never the clerk's draft.
@@ -30,15 +51,48 @@ fn play_turn(edit duel: Duel) -> Text {
       while duel.respond("undo") != "There's nothing to undo.\n" {}
       mend_if_asked(edit duel)
     }
+  } else {
+    pair_if_asked(edit duel)
   }
 
-  if duel.phase is :pairing(turn) { _ = duel.respond(report.pair_names(turn.map.pairings[0])) }
   duel.respond("done")
 }
 
+// Plays the first turn in that way, and returns the briefing for the second election.
+pub fn reach_second_election(edit duel: Duel, line: Str? = none) -> Text {
+  _ = play_turn(edit duel, line)
+  duel.respond("")
+}
+
+// Types the map's first pairing, if it's the player's turn to pair.
+pub fn pair_if_asked(edit duel: Duel) {
+  if duel.phase is :pairing(turn) { _ = duel.respond(report.pair_names(turn.map.pairings[0])) }
+}
+
+// Follows the hint for an inherited map that's out of range.
+pub fn mend_if_asked(edit duel: Duel) {
+  if not duel.respond("show").contains("households, and must have") { return }
+  advice = suggested_line(duel.respond("hint")) else panic("there's a hint")
+  expect duel.respond(advice).contains("This map is lawful")
+}
+
+// Types each hint back in, until there are no more.
+pub fn follow_hints(edit duel: Duel) {
+  while suggested_line(duel.respond("hint")) is some(advice) { _ = duel.respond(advice) }
+}
+
+// Reading what it prints.
+
+// What a hint says to type, or none if it has no suggestion.
+pub fn suggested_line(hint: Str) -> Text? { hint.strip_prefix("Try ")?.cut('.').0 }
+
+pub fn before_the_night(text: Str) -> Str { text.cut_text("Overnight, the moving vans").0 }
+
+// The course of a duel.
+
 test "the roles reverse after the first election, and the second ends the duel" {
   first_role = each(Role.all)
-  var duel = new_duel(1, first_role)
+  var duel = new_duel(1, first_role, :easy)
   expect (duel.phase is :drawing(_)) == (first_role == :draw)
   results = play_turn(edit duel)
   expect duel.seats.size == 6 and duel.respond("show").contains("District  Otters  Wrens")
@@ -53,12 +107,11 @@ test "the roles reverse after the first election, and the second ends the duel" 
 test "the votes are counted after the move, and the second election starts from there" (
   seed: Size,
 ) {
-  var duel = new_duel(seed, :pair)
+  var duel = new_duel(seed, :pair, :easy)
   evening = copy duel.outlook
-  :pairing(turn) = copy duel.phase else panic("the player pairs first")
+  turn = pairing_turn_of(duel)
   districts = turn.map.districts(turn.map.pairings[0]) else panic("it's lawful")
-  _ = play_turn(edit duel)
-  _ = duel.respond("")
+  _ = reach_second_election(edit duel)
 
   morning = duel.outlook.city
   expect duel.seats == election.count(districts, morning)
@@ -75,13 +128,13 @@ test "the votes are counted after the move, and the second election starts from 
 }
 
 // Plays both elections, and returns all that was printed about their results.
-fn play_audited(setup: Setup) -> Text {
-  var duel = Duel(setup), printed = ""
-  var auditor = Auditor(duel.outlook.city, setup.player, setup.limit)
+fn play_audited(take duel: Duel) -> Text {
+  var printed = ""
+  var auditor = Auditor(duel.outlook.city, duel.setup.player, duel.setup.limit)
   auditor.check_opening(duel.opening())
   for _ in 0..2 {
     if duel.phase is :interval(_, _) { _ = duel.respond("") }
-    if duel.phase is :pairing(turn) { _ = duel.respond(report.pair_names(turn.map.pairings[0])) }
+    pair_if_asked(edit duel)
     mend_if_asked(edit duel)
     board = duel.respond("show")
     expect board.starts_with(report.posted_trends(duel.outlook.trends))
@@ -100,13 +153,13 @@ fn play_audited(setup: Setup) -> Text {
 }
 
 test "the printed results agree with a recount" (seed: Size, player: Party, first_role: Role) {
-  _ = play_audited(Setup { seed, player, level: :easy, first_role })
+  _ = play_audited(new_duel(seed, first_role, :easy, player))
 }
 
 test "the recount covers ties, seats that change overnight, and each way for a duel to end" {
   var printed = ""
   for seed in List.filled_by(40, seed => seed) + [382] {  // Draws are rare, but city 382 has one.
-    printed += play_audited(Setup { seed, player: :otters, level: :easy, first_role: :pair })
+    printed += play_audited(new_duel(seed, :pair, :easy))
   }
 
   for words in [
@@ -123,7 +176,7 @@ test "the opening says who wins on level seats, whichever party the player leads
     (2, 272, 266, "the Wrens win, as they have fewer voters"),
     (1970, 270, 270, "the duel is drawn"),
   )
-  duel = Duel(Setup { seed, player: each(Party.all), level: :easy, first_role: each(Role.all) })
+  duel = new_duel(seed, each(Role.all), :easy, each(Party.all))
   expect duel.outlook.city.votes() == Votes { otters, wrens }
 
   opening = duel.opening()
@@ -137,20 +190,19 @@ test "level seats end the duel as the opening said" {
     (4826, 2, "You win the duel, 5 seats to 5, by needing fewer votes."),
     (1970, 0, "The duel is drawn, in both seats and votes."),
   )
-  var duel = new_duel(seed, :pair)
-  _ = play_turn(edit duel)
-  _ = duel.respond("")
+  var duel = new_duel(seed, :pair, :easy)
+  _ = reach_second_election(edit duel)
   expect duel.respond("done").lines().last() == last_line
   expect duel.seats.count(seat => seat.winner is none) == vacant
 }
 
 test "no election is held on an unlawful map or an unfinished pairing" {
-  var drawing = new_duel(1, :draw)
+  var drawing = new_duel(1, :draw, :easy)
   _ = drawing.respond("map {samples.unpairable}")
   expect drawing.respond("done") == "These wards can't all be paired with neighbors.\n"
   expect drawing.respond("AB").starts_with("You're drawing wards now")
 
-  var pairing = new_duel(1, :pair)
+  var pairing = new_duel(1, :pair, :easy)
   expect pairing.respond("done").starts_with("Still to pair")
   expect pairing.respond("A a1").starts_with("You're pairing wards now")
   expect drawing.seats.is_empty() and pairing.seats.is_empty()
@@ -158,7 +210,7 @@ test "no election is held on an unlawful map or an unfinished pairing" {
 
 test "undo takes back a change in either role, and a refused line leaves nothing to undo" {
   role = each(Role.all)
-  var duel = new_duel(0, role)
+  var duel = new_duel(0, role, :easy)
   (change, mistake) = if role == :draw { ("A f6", "A f6 g6") } else { ("ED", "ED AL") }
   board = duel.respond("show")
   expect duel.respond(mistake).lines().size == 1 and duel.respond("show") == board
@@ -168,11 +220,11 @@ test "undo takes back a change in either role, and a refused line leaves nothing
 }
 
 test "a swap is one change, and within a ward it's none" {
-  var duel = new_duel(2, :draw)
+  var duel = new_duel(2, :draw, :easy)
   board = duel.respond("map {ladder().letters()}")
   expect duel.respond("swap c2 a3").contains("This map is lawful, and can be paired in 12 ways.")
-  expect duel.phase is :drawing(turn)
-    and turn.draft == samples.layout_of("AAABBB CCEDDD CEEFFF GGGHHH IIIJJJ KKKLLL")
+  expect drawing_turn_of(duel).draft
+    == samples.layout_of("AAABBB CCEDDD CEEFFF GGGHHH IIIJJJ KKKLLL")
 
   swapped = duel.respond("show")
   expect duel.respond(each("swap a1 c1", "swap a1 a1")) == swapped
@@ -180,13 +232,13 @@ test "a swap is one change, and within a ward it's none" {
 }
 
 test "help lists swap, which is only for drawing" {
-  var drawing = new_duel(2, :draw), pairing = new_duel(2, :pair)
+  var drawing = new_duel(2, :draw, :easy), pairing = new_duel(2, :pair, :easy)
   expect drawing.respond("help").contains("swap c2 a3")
   expect pairing.respond("swap c2 a3").starts_with("You're pairing wards now")
 }
 
 test "a census shows the households of each block and ward" {
-  var duel = new_duel(2, :draw)
+  var duel = new_duel(2, :draw, :easy)
   _ = duel.respond("map {ladder().letters()}")
   expect duel.respond("help").contains("census")
   expect duel.respond("census") == """
@@ -209,7 +261,7 @@ test "a census shows the households of each block and ward" {
 }
 
 test "a census lists just the districts that have been made" {
-  var duel = new_duel(0, :pair)
+  var duel = new_duel(0, :pair, :easy)
   expect not duel.respond("census").contains("District")
   _ = duel.respond("ED")
   census = duel.respond("census")
@@ -227,8 +279,8 @@ fn look(edit duel: Duel, choice: u8) {
 }
 
 test "a draft is what was typed, less what was undone" (edits: List<Edit>) {
-  var duel = new_duel(1, :draw)
-  :drawing(first) = copy duel.phase else panic("the player draws first")
+  var duel = new_duel(1, :draw, :easy)
+  first = drawing_turn_of(duel)
   var drafts: List<Layout> = [first.draft]
   for step in and_back(edits) {
     match step {
@@ -245,13 +297,13 @@ test "a draft is what was typed, less what was undone" (edits: List<Edit>) {
       :look(choice) => look(edit duel, choice)
     }
 
-    expect duel.phase is :drawing(turn) and turn.draft == drafts.last()
+    expect drawing_turn_of(duel).draft == drafts.last()
   }
 }
 
 test "a pairing is what was typed, less what was undone" (edits: List<Edit>) {
-  var duel = new_duel(1, :pair)
-  :pairing(first) = copy duel.phase else panic("the player pairs first")
+  var duel = new_duel(1, :pair, :easy)
+  first = pairing_turn_of(duel)
   borders = first.map.layout.borders()
   var pairings: List<List<(Ward, Ward)>> = [[]]
   for step in and_back(edits) {
@@ -275,12 +327,12 @@ test "a pairing is what was typed, less what was undone" (edits: List<Edit>) {
       :look(choice) => look(edit duel, choice)
     }
 
-    expect duel.phase is :pairing(turn) and turn.pairs.list() == pairings.last()
+    expect pairing_turn_of(duel).pairs.list() == pairings.last()
   }
 }
 
 test "a duel begins with the city and the trends that the samples give its seed" (seed: Size) {
-  expect new_duel(seed, :draw).outlook == samples.outlook_of(seed)
+  expect new_duel(seed, :draw, :easy).outlook == samples.outlook_of(seed)
 }
 
 test "a seed gives the same nights, however the duel is played" (
@@ -288,8 +340,8 @@ test "a seed gives the same nights, however the duel is played" (
   player: Party,
   limit: Percent?,
 ) {
-  var one = new_duel(seed, :draw)
-  var other = Duel(Setup { seed, player, level: :normal, first_role: :pair, limit })
+  var one = new_duel(seed, :draw, :easy)
+  var other = new_duel(seed, :pair, :normal, player, limit)
   for _ in 0..3 {
     _ = play_turn(edit one)
     _ = play_turn(edit other)
@@ -312,7 +364,7 @@ test "whatever is typed, there's an answer, and every voter votes once in each e
   inherits: Bool,
   steps: List<Step>,
 ) {
-  var duel = Duel(Setup { seed, player: :otters, level: :easy, first_role, limit, inherits })
+  var duel = new_duel(seed, first_role, :easy, limit: limit, inherits: inherits)
   voters = duel.outlook.city.votes()
   for step in steps {
     if duel.is_over() { break }
@@ -333,16 +385,9 @@ test "whatever is typed, there's an answer, and every voter votes once in each e
   }
 }
 
-// Types each hint back in, until there are no more.
-fn follow_hints(edit duel: Duel) {
-  while duel.respond("hint").strip_prefix("Try ") is some(advice) {
-    _ = duel.respond(advice.cut('.').0)
-  }
-}
-
 test "hints lead from any pairing to a best one" (seed: Size, choice: u8) {
-  var duel = new_duel(seed, :pair)
-  :pairing(turn) = copy duel.phase else panic("the player pairs first")
+  var duel = new_duel(seed, :pair, :easy)
+  turn = pairing_turn_of(duel)
   _ = duel.respond(report.pair_names(turn.map.pairings[choice % turn.map.pairings.size]))
   follow_hints(edit duel)
   expect duel.respond("done").contains("No pairing had better odds than yours.")
@@ -363,21 +408,14 @@ test "the options and the review are for the player's party and the chosen level
   seed: Size,
   player: Party,
 ) {
-  var duel = Duel(Setup { seed, player, level: :easy, first_role: :pair })
-  :pairing(turn) = copy duel.phase else panic("the player pairs first")
+  var duel = new_duel(seed, :pair, :easy, player)
+  turn = pairing_turn_of(duel)
   expect duel.respond("options") == turn.options(duel.outlook, player)
 
   districts = turn.map.districts(turn.map.pairings[0]) else panic("it's lawful")
   review = coach.review_pairing(duel.outlook, player, [], :easy, districts)
   expect play_turn(edit duel).starts_with(review)
 }
-
-// Returns the same duel, with other dice for the coming night.
-fn with_another_night(duel: Duel, seed: Size) -> Duel {
-  Duel { ..duel, setup: Setup { ..duel.setup, seed }, city_dice: random.new(seed) }
-}
-
-fn before_the_night(text: Str) -> Str { text.cut_text("Overnight, the moving vans").0 }
 
 test "the computer's pairing and the advice on a map are the same, however the night will go" {
   var duel = new_duel(each(1..=4), :draw, each(Level.all))
@@ -397,7 +435,7 @@ test "the computer's pairing and the advice on a map are the same, however the n
 }
 
 test "the advice on a pairing is the same, however the night will go" (seed: Size, other: Size) {
-  var duel = new_duel(seed, :pair)
+  var duel = new_duel(seed, :pair, :easy)
   var twin = with_another_night(duel, other)
   for line in ["show", "options", "hint"] { expect twin.respond(line) == duel.respond(line) }
   expect before_the_night(play_turn(edit twin)) == before_the_night(play_turn(edit duel))
@@ -411,11 +449,10 @@ test "the computer's map can be drawn again without the night's dice, in either 
   var duel = new_duel(1, first_role, level), dice = random.stream(1, 1)
   if first_role == :draw {
     _ = mapmaker.neutral_map(edit dice)
-    _ = play_turn(edit duel)
-    _ = duel.respond("")
+    _ = reach_second_election(edit duel)
   }
 
-  :pairing(turn) = duel.phase else panic("it's the player's turn to pair")
+  turn = pairing_turn_of(duel)
   expect turn.map.layout == computer.draw(level, duel.outlook, :wrens, edit dice).layout
 }
 
@@ -423,9 +460,9 @@ test "the computer's map can be drawn again without the night's dice, in either 
 test "the easy level's map is never worse than the clerk's, and is better if one block would gain" {
   set_time_limit(120s)
   seed = each(0..200)
-  drawing = new_duel(seed, :draw)
-  :drawing(clerks) = drawing.phase else panic("the player draws first")
-  :pairing(computers) = new_duel(seed, :pair).phase else panic("the player pairs first")
+  drawing = new_duel(seed, :draw, :easy)
+  clerks = drawing_turn_of(drawing)
+  computers = pairing_turn_of(new_duel(seed, :pair, :easy))
   city = drawing.outlook.city
   drafted = lead_if_nobody_moves(city, :wrens, clerks.finish())
   handed_in = lead_if_nobody_moves(city, :wrens, computers.map)
@@ -443,7 +480,7 @@ test "the easy level's map is never worse than the clerk's, and is better if one
 }
 
 test "the warning of a dead end fits in 80 columns" {
-  var duel = new_duel(0, :pair)
+  var duel = new_duel(0, :pair, :easy)
   _ = duel.respond("ED")
   warning = duel.respond("HK")
   expect warning.contains("can't all be paired now")
@@ -451,7 +488,7 @@ test "the warning of a dead end fits in 80 columns" {
 }
 
 test "the briefing and show give the limit in either role, and the rules explain it" {
-  var duel = limited_duel(2, each(Role.all), 10)
+  var duel = new_duel(2, each(Role.all), :normal, limit: 10)
   range = "\n\nEach ward must have 41 to 49 households (within 10%).\n"
   expect duel.opening().contains(range) and duel.respond("show").contains(range)
   expect duel.respond("rules").contains("within 10% of a twelfth of the city's")
@@ -459,7 +496,7 @@ test "the briefing and show give the limit in either role, and the rules explain
 }
 
 test "with no limit, none is mentioned" {
-  var duel = new_duel(2, each(Role.all))
+  var duel = new_duel(2, each(Role.all), :easy)
   printed = duel.opening() + duel.respond("rules") + play_turn(edit duel) + duel.respond("")
   expect not printed.contains(each("limit", "within", "Homes"))
 }
@@ -471,16 +508,16 @@ test "the second election's limit is widened only if it has to be" {
     (5, "{wider}Each ward must have 39 to 51 households (within 14%)."),
     (1, "Each ward must have 41 to 49 households (within 10%)."),
   )
-  var duel = limited_duel(seed, each(Role.all), 10)
+  var duel = new_duel(seed, each(Role.all), :normal, limit: 10)
   expect duel.opening().contains("\n\nEach ward must have 41 to 49 households (within 10%).\n")
-  _ = play_turn(edit duel)
-  expect duel.respond("").contains("\n\n{notice}\n") and duel.respond("show").contains(notice)
+  expect reach_second_election(edit duel).contains("\n\n{notice}\n")
+    and duel.respond("show").contains(notice)
   _ = play_turn(edit duel)
   expect duel.is_over()
 }
 
 test "done, test and hint refuse a draft that's out of range" {
-  var duel = limited_duel(2, :draw, 10)
+  var duel = new_duel(2, :draw, :normal, limit: 10)
   expect duel.respond("show").contains("This map is lawful")
   board = duel.respond("map {uneven}")
   refusal = duel.respond(each("done", "test", "hint"))
@@ -490,7 +527,7 @@ test "done, test and hint refuse a draft that's out of range" {
 }
 
 test "under a limit, the drawing board gives each ward's households" {
-  var duel = limited_duel(2, :draw, 10)
+  var duel = new_duel(2, :draw, :normal, limit: 10)
   expect duel.respond("map {ladder().letters()}")
     .contains("This map is lawful, and can be paired in 13 ways.")
   expect duel.respond("swap c2 a3").ends_with("""
@@ -518,7 +555,7 @@ test "under a limit, a hint may be a swap" {
     (4, "Try swap d3 f4. You could then expect 3.57 seats to their 2.29.\n"),
     (2, "No single block or swap improves this map, but moving several might.\n"),
   )
-  var duel = limited_duel(seed, :draw, 20)
+  var duel = new_duel(seed, :draw, :normal, limit: 20)
   _ = duel.respond("map {ladder().letters()}")
   expect duel.respond("hint") == hint
 }
@@ -527,9 +564,9 @@ test "under a limit, the computer starts from the draft that the player would be
   seed: Size,
   limit: Percent,
 ) {
-  var drawing = Duel(Setup { seed, player: :wrens, level: :normal, first_role: :draw, limit })
-  :drawing(clerks) = copy drawing.phase else panic("the player draws first")
-  :pairing(computers) = limited_duel(seed, :pair, limit).phase else panic("the player pairs first")
+  var drawing = new_duel(seed, :draw, :normal, :wrens, limit)
+  clerks = drawing_turn_of(drawing)
+  computers = pairing_turn_of(new_duel(seed, :pair, :normal, limit: limit))
   if drawing.respond("hint").starts_with("No single") and computers.map.layout == clerks.draft {
     return
   }
@@ -543,13 +580,13 @@ test "under a limit, the maps and the printed results agree with a recount" (
   first_role: Role,
   limit: Percent,
 ) {
-  printed = play_audited(Setup { seed, player: :otters, level: :normal, first_role, limit })
+  printed = play_audited(new_duel(seed, first_role, :normal, limit: limit))
   expect printed.lines().all(line => line.char_count() <= 80)
 }
 
 test "the recount covers widened limits, and every level" {
   (seed, level) = each((2, Level.easy), (5, Level.normal), (270, Level.hard))
-  _ = play_audited(Setup { seed, player: :wrens, level, first_role: each(Role.all), limit: 10 })
+  _ = play_audited(new_duel(seed, each(Role.all), level, :wrens, limit: 10))
 }
 
 test "wards that drift out of range are named under the districts, and void nothing" {
@@ -558,36 +595,11 @@ test "wards that drift out of range are named under the districts, and void noth
     (20, "Outside the limit by morning: I 35, L 32.\n"),
     (50, "Every ward is still within the limit.\n"),
   )
-  var duel = limited_duel(2, :draw, limit), unlimited = new_duel(2, :draw, :normal)
-  _ = duel.respond("map {ladder().letters()}")
-  results = duel.respond("done")
+  var duel = new_duel(2, :draw, :normal, limit: limit), unlimited = new_duel(2, :draw, :normal)
+  results = play_turn(edit duel, "map {ladder().letters()}")
   expect results.contains("KL            54     28  Otters\n{line}\n")
   expect results.replace(line, "") == play_turn(edit unlimited)
   expect Party.all.all(party => election.seats_won(duel.seats, party) == 3)
-}
-
-// Types these lines in the first election, and returns the briefing for the second.
-fn go_on_after(edit duel: Duel, line: Str) -> Text {
-  _ = duel.respond(line)
-  _ = duel.respond("done")
-  duel.respond("")
-}
-
-fn inheriting_duel(
-  seed: Size,
-  first_role: Role,
-  level: Level = :normal,
-  limit: Percent? = none,
-) -> Duel {
-  Duel(Setup { seed, player: :otters, level, first_role, limit, inherits: true })
-}
-
-fn Duel.layout(self) -> Layout {
-  match @phase {
-    :drawing(turn) => turn.draft
-    :pairing(turn) => turn.map.layout
-    else => panic("it's nobody's turn")
-  }
 }
 
 fn Duel.wrens_lead(self, layout: Layout) -> F64 {
@@ -595,12 +607,12 @@ fn Duel.wrens_lead(self, layout: Layout) -> F64 {
 }
 
 test "the player inherits the map that has just voted, and may hand it in as it is" {
-  var duel = inheriting_duel(2, :pair)
+  var duel = new_duel(2, :pair, :normal, inherits: true)
   first_map = samples.layout_of("AABBCD EABCCD EEBFFD GHHIJJ GGIIJK LLIKKK")
-  expect duel.layout() == first_map
-  briefing = go_on_after(edit duel, "AE BC DF GH IL JK")
+  expect current_layout(duel) == first_map
+  briefing = reach_second_election(edit duel, "AE BC DF GH IL JK")
   expect briefing.lines()[1..3] == ["Your draft is the map from the first election.", ""]
-  expect not briefing.contains("clerk") and duel.layout() == first_map
+  expect not briefing.contains("clerk") and current_layout(duel) == first_map
   expect briefing.contains("This map is lawful, and can be paired in 10 ways.")
   expect duel.respond("undo") == "There's nothing to undo.\n"
 
@@ -616,15 +628,16 @@ test "the player inherits the map that has just voted, and may hand it in as it 
 
 test "unless the map is inherited, the clerk makes the second draft" {
   var duel = new_duel(2, :pair, :normal)
-  expect go_on_after(edit duel, "AE BC DF GH IL JK").contains("The city clerk has made you a draft")
-  expect duel.layout() == samples.layout_of("ABBBCC AADDEC FFFDEE GHHIJJ GHIIKL GHKKKL")
+  expect reach_second_election(edit duel, "AE BC DF GH IL JK")
+    .contains("The city clerk has made you a draft")
+  expect current_layout(duel) == samples.layout_of("ABBBCC AADDEC FFFDEE GHHIJJ GHIIKL GHKKKL")
 }
 
 const kind_to_wrens = "ABCCDE ABBBDE FFGGDD HFFIII HJJJKK HHJLLK"
 
 test "the computer inherits the player's wards, but not their pairs" {
-  var duel = inheriting_duel(2, :draw), fresh = new_duel(2, :draw, :normal)
-  briefing = go_on_after(edit duel, "map {kind_to_wrens}")
+  var duel = new_duel(2, :draw, :normal, inherits: true), fresh = new_duel(2, :draw, :normal)
+  briefing = reach_second_election(edit duel, "map {kind_to_wrens}")
   expect briefing.lines()[..3] == [
     "SECOND ELECTION. The Wrens have drawn the wards, and you pair them.",
     "They started from your map.",
@@ -632,55 +645,57 @@ test "the computer inherits the player's wards, but not their pairs" {
   ]
   expect briefing.contains("Still to pair: A B C D E F G H I J K L.")
   inherited_lead = duel.wrens_lead(samples.layout_of(kind_to_wrens))
-  expect inherited_lead.to_fixed(3) == "3.476" and duel.wrens_lead(duel.layout()) >= inherited_lead
+  expect inherited_lead.to_fixed(3) == "3.476"
+    and duel.wrens_lead(current_layout(duel)) >= inherited_lead
 
-  expect not go_on_after(edit fresh, "map {kind_to_wrens}").contains("They started")
-  expect fresh.wrens_lead(fresh.layout()).to_fixed(3) == "0.473"
+  expect not reach_second_election(edit fresh, "map {kind_to_wrens}").contains("They started")
+  expect fresh.wrens_lead(current_layout(fresh)).to_fixed(3) == "0.473"
 }
 
 test "the easy level inherits the map too" {
-  var duel = inheriting_duel(2, :draw, :easy), fresh = new_duel(2, :draw, :easy)
-  _ = go_on_after(edit duel, "map {kind_to_wrens}")
-  _ = go_on_after(edit fresh, "map {kind_to_wrens}")
-  expect lead_if_nobody_moves(duel.outlook.city, :wrens, WardMap.accept(duel.layout())) >= 2
-  expect lead_if_nobody_moves(fresh.outlook.city, :wrens, WardMap.accept(fresh.layout())) == 0
+  var duel = new_duel(2, :draw, :easy, inherits: true), fresh = new_duel(2, :draw, :easy)
+  _ = reach_second_election(edit duel, "map {kind_to_wrens}")
+  _ = reach_second_election(edit fresh, "map {kind_to_wrens}")
+  expect lead_if_nobody_moves(duel.outlook.city, :wrens, WardMap.accept(current_layout(duel))) >= 2
+  expect lead_if_nobody_moves(fresh.outlook.city, :wrens, WardMap.accept(current_layout(fresh)))
+    == 0
 }
 
 test "the computer improves on the map that it inherits" {
   set_time_limit(120s)
-  var duel = inheriting_duel(4, :draw, each(Level.normal, Level.hard))
-  _ = go_on_after(edit duel, "map {ladder().letters()}")
+  var duel = new_duel(4, :draw, each(Level.normal, Level.hard), inherits: true)
+  _ = reach_second_election(edit duel, "map {ladder().letters()}")
   d1_in_a = samples.layout_of("AAAABB CCCDDD EEEFFF GGGHHH IIIJJJ KKKLLL")
   expect duel.wrens_lead(ladder()).to_fixed(3) == "-2.698"
   expect duel.wrens_lead(d1_in_a).to_fixed(3) == "-1.286"
-  expect duel.wrens_lead(duel.layout()) > duel.wrens_lead(ladder())
+  expect duel.wrens_lead(current_layout(duel)) > duel.wrens_lead(ladder())
 }
 
 test "the player's letters are inherited, but the computer puts them in reading order" {
-  var duel = inheriting_duel(2, :draw, :easy)
-  _ = go_on_after(edit duel, "map LKJJIH LKKKIH GGFFII EGGDDD ECCCBB EECAAB")
+  var duel = new_duel(2, :draw, :easy, inherits: true)
+  _ = reach_second_election(edit duel, "map LKJJIH LKKKIH GGFFII EGGDDD ECCCBB EECAAB")
   var letters = List<Ward>()
-  for ward in duel.layout().ward_of { letters.push_unique(ward) }
+  for ward in current_layout(duel).ward_of { letters.push_unique(ward) }
   expect letters == wards.all_wards
 }
 
 test "under a limit, an inherited map that's still in range is lawful" {
-  var duel = inheriting_duel(2, :pair, limit: 50)
+  var duel = new_duel(2, :pair, :normal, limit: 50, inherits: true)
   first_map = samples.layout_of("ABCDDD ABCEEE BBFFFG HHHHIG JJJIIG KKJLLG")
-  expect duel.layout() == first_map
-  briefing = go_on_after(edit duel, "AB CD EF GL HI JK")
-  expect duel.layout() == first_map and not briefing.contains("out of range")
+  expect current_layout(duel) == first_map
+  briefing = reach_second_election(edit duel, "AB CD EF GL HI JK")
+  expect current_layout(duel) == first_map and not briefing.contains("out of range")
   expect briefing.contains("This map is lawful, and can be paired in 3 ways.")
 }
 
 test "the player can't hand in an inherited map that has drifted out of range" {
-  var duel = inheriting_duel(2, :pair, limit: 10)
-  first_map = duel.layout()
-  _ = play_turn(edit duel)
-  briefing = duel.respond("")
+  var duel = new_duel(2, :pair, :normal, limit: 10, inherits: true)
+  first_map = current_layout(duel)
+  briefing = reach_second_election(edit duel)
   expect briefing.lines()[1] == "Your draft is the map from the first election."
   expect briefing.lines()[2].starts_with("It's out of range now")
-  expect briefing.contains("40 to 49 households (within 11%).") and duel.layout() == first_map
+  expect briefing.contains("40 to 49 households (within 11%).")
+    and current_layout(duel) == first_map
   refusal = duel.respond(each("done", "test"))
   expect refusal.lines().all(line => line.ends_with("households, and must have 40 to 49."))
   expect briefing.contains(refusal) and duel.seats.size == 6
@@ -688,8 +703,8 @@ test "the player can't hand in an inherited map that has drifted out of range" {
 
 test "the computer says so when it had to mend the map that it inherited" {
   (limit, next_line) = each((20, "It was out of range by now, so they mended it first."), (50, ""))
-  var duel = inheriting_duel(2, :draw, limit: limit)
-  expect go_on_after(edit duel, "map {ladder().letters()}").lines()[1..3]
+  var duel = new_duel(2, :draw, :normal, limit: limit, inherits: true)
+  expect reach_second_election(edit duel, "map {ladder().letters()}").lines()[1..3]
     == ["They started from your map.", next_line]
 }
 
@@ -698,8 +713,8 @@ test "inheriting changes only the rules in the first election, and never the tre
   first_role: Role,
   limit: Percent?,
 ) {
-  var duel = inheriting_duel(seed, first_role, :easy, limit)
-  var fresh = Duel(Setup { ..duel.setup, inherits: false })
+  var duel = new_duel(seed, first_role, :easy, limit: limit, inherits: true)
+  var fresh = new_duel(seed, first_role, :easy, limit: limit)
   explanation = "\n{guide.inheritance_rules(limit is not none)}"
   expect duel.respond("rules") == fresh.respond("rules") + explanation
   expect duel.opening().contains(explanation)
@@ -716,9 +731,8 @@ test "inheriting changes only the rules in the first election, and never the tre
 }
 
 test "a hint mends an inherited map, as one change that can be undone" {
-  var duel = inheriting_duel(2, :pair, limit: 20)
-  _ = play_turn(edit duel)
-  expect duel.respond("").contains("Type hint to see how.")
+  var duel = new_duel(2, :pair, :normal, limit: 20, inherits: true)
+  expect reach_second_election(edit duel).contains("Type hint to see how.")
   board = duel.respond("show")
   expect duel.respond("hint") == """
     Try map AAABCC DDDBCE FGGBEE FJGHII JJJHKK LLLHKK.
@@ -732,13 +746,12 @@ test "a hint mends an inherited map, as one change that can be undone" {
 }
 
 test "a hint mends only the second election's draft, and only its households" {
-  var duel = inheriting_duel(2, :draw, limit: 10)
+  var duel = new_duel(2, :draw, :normal, limit: 10, inherits: true)
   _ = duel.respond("map {uneven}")
   expect duel.respond("hint") == duel.respond("done")
 
-  duel = inheriting_duel(2, :pair, limit: 10)
-  _ = play_turn(edit duel)
-  _ = duel.respond("")
+  duel = new_duel(2, :pair, :normal, limit: 10, inherits: true)
+  _ = reach_second_election(edit duel)
   _ = duel.respond("A f6")
   expect duel.respond("hint") == duel.respond("done")
   _ = duel.respond("map {uneven}")
@@ -751,22 +764,14 @@ test "a duel with an inherited map can always be finished, and agrees with a rec
   first_role: Role,
   limit: Percent?,
 ) {
-  _ = play_audited(Setup { seed, player: :otters, level: :easy, first_role, limit, inherits: true })
+  _ = play_audited(new_duel(seed, first_role, :easy, limit: limit, inherits: true))
 }
 
 test "the recount covers inherited maps under widened limits, at every level" {
   set_time_limit(120s)
   (seed, level) = each((2, Level.easy), (5, Level.normal), (270, Level.hard))
   first_role = each(Role.all)
-  _ = play_audited(Setup { seed, player: :wrens, level, first_role, limit: 10, inherits: true })
-}
-
-// Returns the duel at the player's turn to pair in the second election. In the first, they typed
-// this line and handed in the map.
-fn pairing_second(seed: Size, line: Str = "") -> Duel {
-  var duel = new_duel(seed, :draw, :normal)
-  _ = go_on_after(edit duel, line)
-  duel
+  _ = play_audited(new_duel(seed, first_role, level, :wrens, limit: 10, inherits: true))
 }
 
 test "in the second election, hints lead to the pairing that's likeliest to win the duel" {
@@ -776,15 +781,17 @@ test "in the second election, hints lead to the pairing that's likeliest to win 
     (3188, "", "AF BD CE GH IK JL"),  // No pairing can win, but this one may draw.
     (23, "", "AF BE CD GI HK JL"),    // Every pairing is sure to lose.
   )
-  var duel = pairing_second(seed, first_line)
+  var duel = new_duel(seed, :draw, :normal)
+  _ = reach_second_election(edit duel, first_line)
   follow_hints(edit duel)
-  expect duel.phase is :pairing(turn) and report.pair_names(turn.pairs) == best
+  expect report.pair_names(pairing_turn_of(duel).pairs) == best
   expect duel.respond("hint") == "No pairing has better odds than this one.\n"
   expect duel.respond("done").contains("\nNo pairing had better odds than yours.\n\n")
 }
 
 test "a pairing that's sure to lose the duel isn't called the best, if another might win it" {
-  var duel = pairing_second(486, "I f3")
+  var duel = new_duel(486, :draw, :normal)
+  _ = reach_second_election(edit duel, "I f3")
   _ = duel.respond("AB CD EG FJ HI KL")
   expect ["AC", "BE", "DH", "GI"].map(pair => "Try {pair}.\n").has(duel.respond("hint"))
   expect before_the_night(duel.respond("done")) == """
@@ -813,25 +820,27 @@ test "a review gives the chances of winning the duel, or else of drawing it, if 
     ),
     (23, "AF BE CD GJ HI KL", "AF BE CD GI HK JL, for 2.00 seats to their 2.69", ""),
   )
-  var duel = pairing_second(seed)
-  _ = duel.respond(typed)
-  expect before_the_night(duel.respond("done")).ends_with("\nThe best was {best}.\n{chances}\n")
+  var duel = new_duel(seed, :draw, :normal)
+  _ = reach_second_election(edit duel, "")
+  expect before_the_night(play_turn(edit duel, typed))
+    .ends_with("\nThe best was {best}.\n{chances}\n")
 }
 
 // Takes the duel to the player's turn to pair, and follows the hints from one of the pairings. The
 // referee checks each hint, and the review of each finished pairing on the way.
-fn check_pairing_advice(setup: Setup, choice: Size) {
-  var duel = Duel(setup), head_start: Int? = none
+fn check_pairing_advice(take duel: Duel, choice: Size) {
+  setup = duel.setup
+  var head_start: Int? = none
   if setup.first_role == :draw {
-    _ = go_on_after(edit duel, "")
+    _ = reach_second_election(edit duel, "")
     head_start = duel.seats.sum(seat => seat.votes.lead(setup.player).sign())
   }
 
-  :pairing(start) = copy duel.phase else panic("it's the player's turn to pair")
+  start = pairing_turn_of(duel)
   records = referee.play_out(duel.outlook, setup.player, start.map, head_start)
   _ = duel.respond(report.pair_names(records[choice % records.size].pairs))
   loop {
-    :pairing(turn) = copy duel.phase else panic("it's still their turn")
+    turn = pairing_turn_of(duel)
     if start.map.pairings.has(turn.pairs) {
       var handed_in = copy duel
       review = before_the_night(handed_in.respond("done")).trim().lines()
@@ -840,8 +849,8 @@ fn check_pairing_advice(setup: Setup, choice: Size) {
 
     hint = duel.respond("hint")
     referee.check_pairing_hint(records, turn.pairs, hint)
-    advice = hint.strip_prefix("Try ") else break
-    _ = duel.respond(advice.cut('.').0)
+    advice = suggested_line(hint) else break
+    _ = duel.respond(advice)
   }
 }
 
@@ -854,18 +863,19 @@ test "in either election, the advice on a pairing agrees with playing out every 
   choice: Size,
 ) {
   set_time_limit(120s)
-  check_pairing_advice(Setup { seed, player, level: :easy, first_role, limit, inherits }, choice)
+  check_pairing_advice(new_duel(seed, first_role, :easy, player, limit, inherits), choice)
 }
 
 test "the advice on a second pairing is as good at every level, whoever would win on level seats" {
   set_time_limit(120s)
   seed = each(4826, 2, 1970)  // The Otters, the Wrens and neither have fewer voters.
-  setup = Setup { seed, player: each(Party.all), level: each(Level.all), first_role: :draw }
-  check_pairing_advice(setup, 0)
+  duel = new_duel(seed, :draw, each(Level.all), each(Party.all))
+  check_pairing_advice(duel, 0)
 }
 
 test "the advice on a second pairing is the same, however the night will go" {
-  var duel = pairing_second(each(75, 3188, 23))
+  var duel = new_duel(each(75, 3188, 23), :draw, :normal)
+  _ = reach_second_election(edit duel, "")
   var twin = with_another_night(duel, 1)
   expect twin.respond("hint") == duel.respond("hint")
   expect before_the_night(play_turn(edit twin)) == before_the_night(play_turn(edit duel))
@@ -899,8 +909,8 @@ test "of the nearest lawful maps, the hint gives the one that's best for the pla
       "2.60 seats to their 3.20",
     ),
   )
-  var duel = inheriting_duel(seed, :pair, limit: limit)
-  _ = go_on_after(edit duel, pairing)
+  var duel = new_duel(seed, :pair, :normal, limit: limit, inherits: true)
+  _ = reach_second_election(edit duel, pairing)
   expect duel.respond("hint") == """
     Try map {map}.
     That moves {moved}, the fewest that can bring every ward into range.
@@ -916,12 +926,11 @@ test "no lawful map is nearer than the hinted mend, and none that's as near is b
   limit: Percent,
 ) {
   set_time_limit(120s)
-  var duel = Duel(Setup { seed, player, level: :easy, first_role: :pair, limit, inherits: true })
-  _ = play_turn(edit duel)
-  _ = duel.respond("")
+  var duel = new_duel(seed, :pair, :easy, player, limit, inherits: true)
+  _ = reach_second_election(edit duel)
   mend_if_asked(edit duel)
 
-  :drawing(turn) = copy duel.phase else panic("the player draws second")
+  turn = drawing_turn_of(duel)
   var rng = random.new(seed), draft = copy turn.draft
   while draft.moves_to(turn.draft) < 3 {
     var changed = copy draft
@@ -938,9 +947,9 @@ test "no lawful map is nearer than the hinted mend, and none that's as near is b
 
 test "the referee agrees with a longer mend too" {
   set_time_limit(120s)
-  var duel = inheriting_duel(91, :pair, limit: 10)
-  _ = go_on_after(edit duel, "AB CE DF GH IL JK")
-  :drawing(turn) = copy duel.phase else panic("the player draws second")
+  var duel = new_duel(91, :pair, :normal, limit: 10, inherits: true)
+  _ = reach_second_election(edit duel, "AB CE DF GH IL JK")
+  turn = drawing_turn_of(duel)
   hint = duel.respond("hint")
   referee.check_mending_hint(duel.outlook, :otters, turn.draft, turn.limit, hint)
 }
