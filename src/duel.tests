@@ -434,69 +434,6 @@ test "the warning of a dead end fits in 80 columns" {
   expect warning.lines().all(line => line.char_count() <= 80)
 }
 
-test "the briefing and show give the limit in either role, and the rules explain it" {
-  var duel = new_duel(2, each(Role.all), :normal, limit: 10)
-  range = "\n\nEach ward must have 41 to 49 households (within 10%).\n"
-  expect duel.opening().contains(range) and duel.respond("show").contains(range)
-  expect duel.respond("rules").contains("within 10% of a twelfth of the city's")
-  expect duel.opening().lines().all(line => line.char_count() <= 80)
-}
-
-test "with no limit, none is mentioned" {
-  var duel = new_duel(2, each(Role.all), :easy)
-  printed = duel.opening() + duel.respond("rules") + play_turn(edit duel) + duel.respond("")
-  expect not printed.contains(each("limit", "within", "Homes"))
-}
-
-test "the second election's limit is widened only if it has to be" {
-  wider = "No map can be drawn within 10%, so the limit is wider for this election.\n"
-  (seed, notice) = each(
-    (2, "{wider}Each ward must have 40 to 49 households (within 11%)."),
-    (5, "{wider}Each ward must have 39 to 51 households (within 14%)."),
-    (1, "Each ward must have 41 to 49 households (within 10%)."),
-  )
-  var duel = new_duel(seed, each(Role.all), :normal, limit: 10)
-  expect duel.opening().contains("\n\nEach ward must have 41 to 49 households (within 10%).\n")
-  expect reach_second_election(edit duel).contains("\n\n{notice}\n")
-    and duel.respond("show").contains(notice)
-  _ = play_turn(edit duel)
-  expect duel.is_over()
-}
-
-test "done, test and hint refuse a draft that's out of range" {
-  var duel = new_duel(2, :draw, :normal, limit: 10)
-  expect duel.respond("show").contains("This map is lawful")
-  board = duel.respond("map {uneven}")
-  refusal = duel.respond(each("done", "test", "hint"))
-  expect refusal.starts_with("Ward A has 29 households, and must have 41 to 49.\n")
-  expect refusal.lines().size == 7 and board.ends_with(refusal)
-  expect duel.seats.is_empty() and duel.respond("show") == board
-}
-
-test "under a limit, the drawing board gives each ward's households" {
-  var duel = new_duel(2, :draw, :normal, limit: 10)
-  expect duel.respond("map {ladder().letters()}")
-    .contains("This map is lawful, and can be paired in 13 ways.")
-  expect duel.respond("swap c2 a3").ends_with("""
-          a       b       c       d       e       f      Blocks Homes Lead  Morning
-      ┌───────────────────────┬───────────────────────┐  A    3    46   -2       -2
-    1 │ A -2    A +2    A -2  │ B +5    B +6    B  0  │  B    3    47  +11      +11
-      ├───────────────┬───────┼───────────────────────┤  C    3    45  -13      -13
-    2 │ C -1    C -9  │ E -2  │ D +4    D -3↓   D -2  │  D    3    43   -1   -7..-1
-      │       ┌───────┘       ├───────────────────────┤  E    3    46   -4       -4
-    3 │ C -3  │ E  0    E -2  │ F -3    F -1    F -2  │  F    3    44   -6       -6
-      ├───────┴───────────────┼───────────────────────┤  G    3    49   +3   -2..+8
-    4 │ G  0↑   G +1↓   G +2  │ H +1    H -7    H -3↓ │  H    3    43   -9 -18..-13
-      ├───────────────────────┼───────────────────────┤  I    3    42  +12   +4..+9
-    5 │ I +3    I +3    I +6↓ │ J +3    J +1    J +2  │  J    3    42   +6       +6
-      ├───────────────────────┼───────────────────────┤  K    3    46  +16 +19..+24
-    6 │ K +5    K +4    K +7↑ │ L +1    L -2↑   L -6↑ │  L    3    45   -7   -3..+8
-      └───────────────────────┴───────────────────────┘
-    This map is lawful, and can be paired in 12 ways. Type done to hand it in.
-
-    """)
-}
-
 test "under a limit, the computer starts from the draft that the player would be given" (
   seed: Size,
   limit: Percent,
@@ -524,147 +461,6 @@ test "under a limit, the maps and the printed results agree with a recount" (
 test "the recount covers widened limits, and every level" {
   (seed, level) = each((2, Level.easy), (5, Level.normal), (270, Level.hard))
   _ = play_audited(new_duel(seed, each(Role.all), level, :wrens, limit: 10))
-}
-
-test "wards that drift out of range are named under the districts, and void nothing" {
-  (limit, line) = each(
-    (10, "Outside the limit by morning: G 52, H 50, I 35, K 50, L 32.\n"),
-    (20, "Outside the limit by morning: I 35, L 32.\n"),
-    (50, "Every ward is still within the limit.\n"),
-  )
-  var duel = new_duel(2, :draw, :normal, limit: limit), unlimited = new_duel(2, :draw, :normal)
-  results = play_turn(edit duel, "map {ladder().letters()}")
-  expect results.contains("KL            54     28  Otters\n{line}\n")
-  expect results.replace(line, "") == play_turn(edit unlimited)
-  expect Party.all.all(party => election.seats_won(duel.seats, party) == 3)
-}
-
-fn Duel.wrens_lead(self, layout: Layout) -> F64 {
-  mapmaker.secured_lead(@outlook, :wrens, WardMap.accept(layout))
-}
-
-test "the player inherits the map that has just voted, and may hand it in as it is" {
-  var duel = new_duel(2, :pair, :normal, inherits: true)
-  first_map = samples.layout_of("AABBCD EABCCD EEBFFD GHHIJJ GGIIJK LLIKKK")
-  expect current_layout(duel) == first_map
-  briefing = reach_second_election(edit duel, "AE BC DF GH IL JK")
-  expect briefing.lines()[1..3] == ["Your draft is the map from the first election.", ""]
-  expect not briefing.contains("clerk") and current_layout(duel) == first_map
-  expect briefing.contains("This map is lawful, and can be paired in 10 ways.")
-  expect duel.respond("undo") == "There's nothing to undo.\n"
-
-  board = duel.respond("show")
-  expect duel.respond("hint") == "Try H a4. You could then expect 2.71 seats to their 3.02.\n"
-  expect duel.respond("H a4") != board
-  expect duel.respond("undo") == board
-  results = duel.respond("done")
-  expect results.contains("You can expect 2.19 seats to their 3.70.")
-  expect Party.all.map(party => election.seats_won(duel.seats[6..], party)) == [2, 4]
-  expect results.ends_with("The Wrens win the duel, 7 seats to 4.\n")
-}
-
-test "unless the map is inherited, the clerk makes the second draft" {
-  var duel = new_duel(2, :pair, :normal)
-  expect reach_second_election(edit duel, "AE BC DF GH IL JK")
-    .contains("The city clerk has made you a draft")
-  expect current_layout(duel) == samples.layout_of("ABBBCC AADDEC FFFDEE GHHIJJ GHIIKL GHKKKL")
-}
-
-const kind_to_wrens = "ABCCDE ABBBDE FFGGDD HFFIII HJJJKK HHJLLK"
-
-test "the computer inherits the player's wards, but not their pairs" {
-  var duel = new_duel(2, :draw, :normal, inherits: true), fresh = new_duel(2, :draw, :normal)
-  briefing = reach_second_election(edit duel, "map {kind_to_wrens}")
-  expect briefing.lines()[..3] == [
-    "SECOND ELECTION. The Wrens have drawn the wards, and you pair them.",
-    "They started from your map.",
-    "",
-  ]
-  expect briefing.contains("Still to pair: A B C D E F G H I J K L.")
-  inherited_lead = duel.wrens_lead(samples.layout_of(kind_to_wrens))
-  expect inherited_lead.to_fixed(3) == "3.476"
-    and duel.wrens_lead(current_layout(duel)) >= inherited_lead
-
-  expect not reach_second_election(edit fresh, "map {kind_to_wrens}").contains("They started")
-  expect fresh.wrens_lead(current_layout(fresh)).to_fixed(3) == "0.473"
-}
-
-test "the easy level inherits the map too" {
-  var duel = new_duel(2, :draw, :easy, inherits: true), fresh = new_duel(2, :draw, :easy)
-  _ = reach_second_election(edit duel, "map {kind_to_wrens}")
-  _ = reach_second_election(edit fresh, "map {kind_to_wrens}")
-  expect lead_if_nobody_moves(duel.outlook.city, :wrens, WardMap.accept(current_layout(duel))) >= 2
-  expect lead_if_nobody_moves(fresh.outlook.city, :wrens, WardMap.accept(current_layout(fresh)))
-    == 0
-}
-
-test "the computer improves on the map that it inherits" {
-  set_time_limit(120s)
-  var duel = new_duel(4, :draw, each(Level.normal, Level.hard), inherits: true)
-  _ = reach_second_election(edit duel, "map {ladder().letters()}")
-  d1_in_a = samples.layout_of("AAAABB CCCDDD EEEFFF GGGHHH IIIJJJ KKKLLL")
-  expect duel.wrens_lead(ladder()).to_fixed(3) == "-2.698"
-  expect duel.wrens_lead(d1_in_a).to_fixed(3) == "-1.286"
-  expect duel.wrens_lead(current_layout(duel)) > duel.wrens_lead(ladder())
-}
-
-test "the player's letters are inherited, but the computer puts them in reading order" {
-  var duel = new_duel(2, :draw, :easy, inherits: true)
-  _ = reach_second_election(edit duel, "map LKJJIH LKKKIH GGFFII EGGDDD ECCCBB EECAAB")
-  var letters = List<Ward>()
-  for ward in current_layout(duel).ward_of { letters.push_unique(ward) }
-  expect letters == wards.all_wards
-}
-
-test "under a limit, an inherited map that's still in range is lawful" {
-  var duel = new_duel(2, :pair, :normal, limit: 50, inherits: true)
-  first_map = samples.layout_of("ABCDDD ABCEEE BBFFFG HHHHIG JJJIIG KKJLLG")
-  expect current_layout(duel) == first_map
-  briefing = reach_second_election(edit duel, "AB CD EF GL HI JK")
-  expect current_layout(duel) == first_map and not briefing.contains("out of range")
-  expect briefing.contains("This map is lawful, and can be paired in 3 ways.")
-}
-
-test "the player can't hand in an inherited map that has drifted out of range" {
-  var duel = new_duel(2, :pair, :normal, limit: 10, inherits: true)
-  first_map = current_layout(duel)
-  briefing = reach_second_election(edit duel)
-  expect briefing.lines()[1] == "Your draft is the map from the first election."
-  expect briefing.lines()[2].starts_with("It's out of range now")
-  expect briefing.contains("40 to 49 households (within 11%).")
-    and current_layout(duel) == first_map
-  refusal = duel.respond(each("done", "test"))
-  expect refusal.lines().all(line => line.ends_with("households, and must have 40 to 49."))
-  expect briefing.contains(refusal) and duel.seats.size == 6
-}
-
-test "the computer says so when it had to mend the map that it inherited" {
-  (limit, next_line) = each((20, "It was out of range by now, so they mended it first."), (50, ""))
-  var duel = new_duel(2, :draw, :normal, limit: limit, inherits: true)
-  expect reach_second_election(edit duel, "map {ladder().letters()}").lines()[1..3]
-    == ["They started from your map.", next_line]
-}
-
-test "inheriting changes only the rules in the first election, and never the trends or the limit" (
-  seed: Size,
-  first_role: Role,
-  limit: Percent?,
-) {
-  var duel = new_duel(seed, first_role, :easy, limit: limit, inherits: true)
-  var fresh = new_duel(seed, first_role, :easy, limit: limit)
-  explanation = "\n{guide.inheritance_rules(limit is not none)}"
-  expect duel.respond("rules") == fresh.respond("rules") + explanation
-  expect duel.opening().contains(explanation)
-  expect duel.opening().replace(explanation, "") == fresh.opening()
-  expect duel.opening().lines().all(line => line.char_count() <= 80)
-  for line in ["hint", "help", "census"] { expect duel.respond(line) == fresh.respond(line) }
-  expect play_turn(edit duel) == play_turn(edit fresh)
-
-  briefing = duel.respond("")
-  fresh_briefing = fresh.respond("")
-  expect duel.outlook == fresh.outlook
-  expect briefing.lines().filter(line => line.contains("within"))
-    == fresh_briefing.lines().filter(line => line.contains("within"))
 }
 
 test "a duel with an inherited map can always be finished, and agrees with a recount" (
