@@ -1,9 +1,14 @@
 import ./city { Votes }
+import ./duel {
+  Role, drawing_turn_of, new_duel, outlook_in, pairing_turn_of, reach_second_election,
+}
 import ./election
+import ./limit { Percent }
 import ./samples {
   every_night, ladder, layout_of, lead_if_nobody_moves, level_city, limit_of, outlook_of, trend_of,
 }
 import ./trends
+import ./grid
 
 fn average_secured_lead(level: Level) -> F64 {
   var total = 0.0, rng = random.new(0)
@@ -149,4 +154,57 @@ test "the computer mends an inherited map, and gets no wider a limit than the cl
   expect map.limit == clerks_draft(rng, asked).limit
   expect mapmaker.secured_lead(outlook, :wrens, map)
     >= mapmaker.secured_lead(outlook, :wrens, mapmaker.mended_map(inherited, asked))
+}
+
+// The night's dice also post the trends, so they can't be swapped before the computer draws.
+test "the computer's map can be drawn again without the night's dice, in either election" {
+  set_time_limit(120s)
+  level = each(Level.all)
+  first_role = each(Role.all)
+  var duel = new_duel(1, first_role, level), dice = random.stream(1, 1)
+  if first_role == :draw {
+    _ = mapmaker.neutral_map(edit dice)
+    _ = reach_second_election(edit duel)
+  }
+
+  turn = pairing_turn_of(duel)
+  expect turn.map.layout == draw(level, outlook_in(duel), :wrens, edit dice).layout
+}
+
+// This holds the elections themselves, and so doesn't depend on how the computer judges a map.
+test "the easy level's map is never worse than the clerk's, and is better if one block would gain" {
+  set_time_limit(120s)
+  seed = each(0..200)
+  drawing = new_duel(seed, :draw, :easy)
+  clerks = drawing_turn_of(drawing)
+  computers = pairing_turn_of(new_duel(seed, :pair, :easy))
+  city = outlook_in(drawing).city
+  drafted = lead_if_nobody_moves(city, :wrens, clerks.finish())
+  handed_in = lead_if_nobody_moves(city, :wrens, computers.map)
+  if handed_in > drafted { return }
+
+  expect handed_in == drafted
+  for block in grid.all_blocks {
+    for ward in wards.all_wards {
+      var layout = copy clerks.draft
+      layout.ward_of[block] = ward
+      changed = WardMap.accept(layout) catch _ { continue }
+      expect lead_if_nobody_moves(city, :wrens, changed) <= drafted
+    }
+  }
+}
+
+test "under a limit, the computer starts from the draft that the player would be given" (
+  seed: Size,
+  limit: Percent,
+) {
+  var drawing = new_duel(seed, :draw, :normal, :wrens, limit)
+  clerks = drawing_turn_of(drawing)
+  computers = pairing_turn_of(new_duel(seed, :pair, :normal, limit: limit))
+  if drawing.respond("hint").starts_with("No single") and computers.map.layout == clerks.draft {
+    return
+  }
+
+  expect mapmaker.secured_lead(outlook_in(drawing), :wrens, computers.map)
+    > mapmaker.secured_lead(outlook_in(drawing), :wrens, clerks.finish())
 }

@@ -1,8 +1,9 @@
-import ./audit { Auditor }
+// The helpers for any test that plays a duel, and then the tests of a duel's course. Each other
+// subject's tests are in the file that's named for it, and those of all advice are in coach.tests.
 import ./city { Votes }
 import ./grid { Block }
-import ./samples { ladder, lead_if_nobody_moves, uneven }
-import ./wards { Layout, Ward, ward_name }
+import ./samples { ladder }
+import ./wards { Ward, ward_name }
 
 // Starting a duel, and looking inside it.
 
@@ -130,49 +131,6 @@ test "the votes are counted after the move, and the second election starts from 
   }
 }
 
-// Plays both elections, and returns all that was printed about their results.
-fn play_audited(take duel: Duel) -> Text {
-  var printed = ""
-  var auditor = Auditor(duel.outlook.city, duel.setup.player, duel.setup.limit)
-  auditor.check_opening(duel.opening())
-  for _ in 0..2 {
-    if duel.phase is :interval(_, _) { _ = duel.respond("") }
-    pair_if_asked(edit duel)
-    mend_if_asked(edit duel)
-    board = duel.respond("show")
-    expect board.starts_with(report.posted_trends(duel.outlook.trends))
-    auditor.check_census(duel.respond("census"), board)
-    results = duel.respond("done")
-    auditor.check_election(board, results)
-    if not duel.is_over() {
-      auditor.check_census(duel.respond("census"), results)
-      expect results.ends_with(duel.respond("show"))
-    }
-
-    printed += results
-  }
-
-  printed
-}
-
-test "the printed results agree with a recount" (seed: Size, player: Party, first_role: Role) {
-  _ = play_audited(new_duel(seed, first_role, :easy, player))
-}
-
-test "the recount covers ties, seats that change overnight, and each way for a duel to end" {
-  var printed = ""
-  for seed in List.filled_by(40, seed => seed) + [382] {  // Draws are rare, but city 382 has one.
-    printed += play_audited(new_duel(seed, :pair, :easy))
-  }
-
-  for words in [
-    "Vacant", "led last night", "tied last night", "You win", "The Wrens win", "fewer votes",
-    "is drawn",
-  ] {
-    expect printed.contains(words)
-  }
-}
-
 test "the opening says who wins on level seats, whichever party the player leads" {
   (seed, otters, wrens, outcome) = each(
     (4826, 266, 272, "the Otters win, as they have fewer voters"),
@@ -209,129 +167,6 @@ test "no election is held on an unlawful map or an unfinished pairing" {
   expect pairing.respond("done").starts_with("Still to pair")
   expect pairing.respond("A a1").starts_with("You're pairing wards now")
   expect drawing.seats.is_empty() and pairing.seats.is_empty()
-}
-
-test "undo takes back a change in either role, and a refused line leaves nothing to undo" {
-  role = each(Role.all)
-  var duel = new_duel(0, role, :easy)
-  (change, mistake) = if role == :draw { ("A f6", "A f6 g6") } else { ("ED", "ED AL") }
-  board = duel.respond("show")
-  expect duel.respond(mistake).lines().size == 1 and duel.respond("show") == board
-  expect duel.respond("undo") == "There's nothing to undo.\n"
-  expect duel.respond(change) != board
-  expect duel.respond("undo") == board
-}
-
-test "a swap is one change, and within a ward it's none" {
-  var duel = new_duel(2, :draw, :easy)
-  board = duel.respond("map {ladder().letters()}")
-  expect duel.respond("swap c2 a3").contains("This map is lawful, and can be paired in 12 ways.")
-  expect drawing_turn_of(duel).draft
-    == samples.layout_of("AAABBB CCEDDD CEEFFF GGGHHH IIIJJJ KKKLLL")
-
-  swapped = duel.respond("show")
-  expect duel.respond(each("swap a1 c1", "swap a1 a1")) == swapped
-  expect duel.respond("undo") == board
-}
-
-test "help lists swap, which is only for drawing" {
-  var drawing = new_duel(2, :draw, :easy), pairing = new_duel(2, :pair, :easy)
-  expect drawing.respond("help").contains("swap c2 a3")
-  expect pairing.respond("swap c2 a3").starts_with("You're pairing wards now")
-}
-
-test "a census shows the households of each block and ward" {
-  var duel = new_duel(2, :draw, :easy)
-  _ = duel.respond("map {ladder().letters()}")
-  expect duel.respond("help").contains("census")
-  expect duel.respond("census") == """
-          a       b       c       d       e       f      Ward  Households
-      ┌───────────────────────┬───────────────────────┐  A             46
-    1 │ A 16    A 14    A 16  │ B 17    B 16    B 14  │  B             47
-      ├───────────────────────┼───────────────────────┤  C             42
-    2 │ C 13    C 15    C 14  │ D 14    D 13    D 16  │  D             43
-      ├───────────────────────┼───────────────────────┤  E             49
-    3 │ E 17    E 16    E 16  │ F 17    F 13    F 14  │  F             44
-      ├───────────────────────┼───────────────────────┤  G             49
-    4 │ G 16    G 17    G 16  │ H 13    H 15    H 15  │  H             43
-      ├───────────────────────┼───────────────────────┤  I             42
-    5 │ I 15    I 13    I 14  │ J 15    J 13    J 14  │  J             42
-      ├───────────────────────┼───────────────────────┤  K             46
-    6 │ K 13    K 16    K 17  │ L 15    L 16    L 14  │  L             45
-      └───────────────────────┴───────────────────────┘
-
-    """
-}
-
-test "a census lists just the districts that have been made" {
-  var duel = new_duel(0, :pair, :easy)
-  expect not duel.respond("census").contains("District")
-  _ = duel.respond("ED")
-  census = duel.respond("census")
-  expect census.cut_text("District  Households\n").1?.lines().map(row => "{row[..2]}") == ["DE"]
-}
-
-// A change to a draft or a pairing, or a request that mustn't disturb it.
-type Edit = change(u8, u8) | undo | look(u8)
-
-// Ends by undoing everything, so that no part of the history goes unread.
-fn and_back(edits: List<Edit>) -> List<Edit> { edits + List.filled(edits.size, Edit.undo) }
-
-fn look(edit duel: Duel, choice: u8) {
-  _ = duel.respond(["", "show", "census", "hint", "test", "options", "nonsense"][choice % 7])
-}
-
-test "a draft is what was typed, less what was undone" (edits: List<Edit>) {
-  var duel = new_duel(1, :draw, :easy)
-  first = drawing_turn_of(duel)
-  var drafts: List<Layout> = [first.draft]
-  for step in and_back(edits) {
-    match step {
-      :change(ward, block) => {
-        _ = duel.respond("{ward_name(ward % 12)} {grid.block_name(block % 36)}")
-        var draft = copy drafts[drafts.size - 1]
-        draft.ward_of[block % 36] = ward % 12
-        if draft != drafts.last() { drafts.push(draft) }
-      }
-      :undo => {
-        expect (duel.respond("undo") == "There's nothing to undo.\n") == (drafts.size == 1)
-        if drafts.size > 1 { _ = drafts.pop() }
-      }
-      :look(choice) => look(edit duel, choice)
-    }
-
-    expect drawing_turn_of(duel).draft == drafts.last()
-  }
-}
-
-test "a pairing is what was typed, less what was undone" (edits: List<Edit>) {
-  var duel = new_duel(1, :pair, :easy)
-  first = pairing_turn_of(duel)
-  borders = first.map.layout.borders()
-  var pairings: List<List<(Ward, Ward)>> = [[]]
-  for step in and_back(edits) {
-    match step {
-      :change(ward, choice) => {
-        one: Ward = ward % 12
-        neighbors = wards.all_wards.filter(other => borders[one][other])
-        other = neighbors[choice % neighbors.size]
-        _ = duel.respond(report.pair_name(one, other))
-        var made = pairings[pairings.size - 1].filter(
-          ((a, b)) => not [one, other].has(a) and not [one, other].has(b)
-        )
-        made.push((min(one, other), max(one, other)))
-        made.sort()
-        if made != pairings.last() { pairings.push(made) }
-      }
-      :undo => {
-        expect (duel.respond("undo") == "There's nothing to undo.\n") == (pairings.size == 1)
-        if pairings.size > 1 { _ = pairings.pop() }
-      }
-      :look(choice) => look(edit duel, choice)
-    }
-
-    expect pairing_turn_of(duel).pairs.list() == pairings.last()
-  }
 }
 
 test "a duel begins with the city and the trends that the samples give its seed" (seed: Size) {
@@ -386,94 +221,4 @@ test "whatever is typed, there's an answer, and every voter votes once in each e
       expect election.votes_won(duel.seats, party) == voters.of(party) * (duel.seats.size / 6)
     }
   }
-}
-
-// The night's dice also post the trends, so they can't be swapped before the computer draws.
-test "the computer's map can be drawn again without the night's dice, in either election" {
-  set_time_limit(120s)
-  level = each(Level.all)
-  first_role = each(Role.all)
-  var duel = new_duel(1, first_role, level), dice = random.stream(1, 1)
-  if first_role == :draw {
-    _ = mapmaker.neutral_map(edit dice)
-    _ = reach_second_election(edit duel)
-  }
-
-  turn = pairing_turn_of(duel)
-  expect turn.map.layout == computer.draw(level, duel.outlook, :wrens, edit dice).layout
-}
-
-// This holds the elections themselves, and so doesn't depend on how the computer judges a map.
-test "the easy level's map is never worse than the clerk's, and is better if one block would gain" {
-  set_time_limit(120s)
-  seed = each(0..200)
-  drawing = new_duel(seed, :draw, :easy)
-  clerks = drawing_turn_of(drawing)
-  computers = pairing_turn_of(new_duel(seed, :pair, :easy))
-  city = drawing.outlook.city
-  drafted = lead_if_nobody_moves(city, :wrens, clerks.finish())
-  handed_in = lead_if_nobody_moves(city, :wrens, computers.map)
-  if handed_in > drafted { return }
-
-  expect handed_in == drafted
-  for block in grid.all_blocks {
-    for ward in wards.all_wards {
-      var layout = copy clerks.draft
-      layout.ward_of[block] = ward
-      changed = WardMap.accept(layout) catch _ { continue }
-      expect lead_if_nobody_moves(city, :wrens, changed) <= drafted
-    }
-  }
-}
-
-test "the warning of a dead end fits in 80 columns" {
-  var duel = new_duel(0, :pair, :easy)
-  _ = duel.respond("ED")
-  warning = duel.respond("HK")
-  expect warning.contains("can't all be paired now")
-  expect warning.lines().all(line => line.char_count() <= 80)
-}
-
-test "under a limit, the computer starts from the draft that the player would be given" (
-  seed: Size,
-  limit: Percent,
-) {
-  var drawing = new_duel(seed, :draw, :normal, :wrens, limit)
-  clerks = drawing_turn_of(drawing)
-  computers = pairing_turn_of(new_duel(seed, :pair, :normal, limit: limit))
-  if drawing.respond("hint").starts_with("No single") and computers.map.layout == clerks.draft {
-    return
-  }
-
-  expect mapmaker.secured_lead(drawing.outlook, :wrens, computers.map)
-    > mapmaker.secured_lead(drawing.outlook, :wrens, clerks.finish())
-}
-
-test "under a limit, the maps and the printed results agree with a recount" (
-  seed: Size,
-  first_role: Role,
-  limit: Percent,
-) {
-  printed = play_audited(new_duel(seed, first_role, :normal, limit: limit))
-  expect printed.lines().all(line => line.char_count() <= 80)
-}
-
-test "the recount covers widened limits, and every level" {
-  (seed, level) = each((2, Level.easy), (5, Level.normal), (270, Level.hard))
-  _ = play_audited(new_duel(seed, each(Role.all), level, :wrens, limit: 10))
-}
-
-test "a duel with an inherited map can always be finished, and agrees with a recount" (
-  seed: Size,
-  first_role: Role,
-  limit: Percent?,
-) {
-  _ = play_audited(new_duel(seed, first_role, :easy, limit: limit, inherits: true))
-}
-
-test "the recount covers inherited maps under widened limits, at every level" {
-  set_time_limit(120s)
-  (seed, level) = each((2, Level.easy), (5, Level.normal), (270, Level.hard))
-  first_role = each(Role.all)
-  _ = play_audited(new_duel(seed, first_role, level, :wrens, limit: 10, inherits: true))
 }
