@@ -37,6 +37,11 @@ test "hints improve a map, and a test of it foretells the computer's pairing" {
   expect duel.respond("done").contains("You can expect {expectation}")
 }
 
+test "a hint says so if no single block improves the map" {
+  var duel = new_duel(2, :draw, :normal)
+  expect duel.respond("hint") == "No single block improves this map, but moving several might.\n"
+}
+
 test "under a limit, a hint may be a swap" {
   (seed, hint) = each(
     (4, "Try swap d3 f4. You could then expect 3.57 seats to their 2.29.\n"),
@@ -93,6 +98,36 @@ test "a hint mends only the second election's draft, and only its households" {
   _ = duel.respond("map {uneven}")
   mend_if_asked(edit duel)
   expect duel.respond("done").contains("BOTH ELECTIONS")
+}
+
+test "no mend is hinted in the second election unless a map was inherited" {
+  var duel = new_duel(2, :pair, :normal, limit: 20)
+  _ = reach_second_election(edit duel, "AB CE DF GH IK JL")
+  _ = duel.respond("map {uneven}")
+  expect duel.respond("hint") == """
+    Ward A has 29 households, and must have 36 to 53.
+    Ward B has 30 households, and must have 36 to 53.
+    Ward E has 61 households, and must have 36 to 53.
+    Ward F has 31 households, and must have 36 to 53.
+    Ward H has 64 households, and must have 36 to 53.
+    Ward I has 58 households, and must have 36 to 53.
+    Ward L has 32 households, and must have 36 to 53.
+
+    """
+}
+
+test "hints improve a map once it's mended, and mend it again after undo" {
+  var duel = new_duel(2, :pair, :normal, limit: 20, inherits: true)
+  _ = reach_second_election(edit duel, "AB CE DF GH IK JL")
+  mend = "map AAABCC DDDBCE FGGBEE FJGHII JJJHKK LLLHKK"
+  hint = duel.respond("hint")
+  expect suggested_line(hint) == mend
+
+  _ = duel.respond(mend)
+  expect duel.respond("hint") == "Try swap d1 e2. You could then expect 3.16 seats to their 2.64.\n"
+  _ = duel.respond("undo")
+  expect duel.respond("hint") == hint
+  expect not duel.respond("show").contains("Your draft is the map from the first election.")
 }
 
 test "of the nearest lawful maps, the hint gives the one that's best for the player" {

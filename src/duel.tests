@@ -131,6 +131,28 @@ test "the votes are counted after the move, and the second election starts from 
   }
 }
 
+test "between the elections, there's nothing to do but look, or go on with Enter or done" {
+  var duel = new_duel(2, :pair, :normal, limit: 20)
+  _ = play_turn(edit duel, "AB CE DF GH IK JL")
+  prompt = "Press Enter to go on to the second election.\n"
+  expect duel.respond("hint") == prompt and duel.respond("undo") == prompt
+  expect duel.respond("help")
+    == "{prompt}You can always type show, census (to count households), rules, help or quit.\n"
+
+  var twin = copy duel
+  briefing = duel.respond("done")
+  expect briefing.starts_with("SECOND ELECTION.") and briefing == twin.respond("")
+}
+
+test "a briefing says what the clerk didn't look at" {
+  var limited = new_duel(2, :pair, :normal, limit: 20)
+  expect reach_second_election(edit limited, "AB CE DF GH IK JL").lines()[1]
+    == "The city clerk has made you a draft, without looking at parties or trends."
+  expect new_duel(2, :draw, :normal)
+    .opening()
+    .contains("\nThe city clerk has made you a draft, without looking at the voters.\n")
+}
+
 test "the opening says who wins on level seats, whichever party the player leads" {
   (seed, otters, wrens, outcome) = each(
     (4826, 266, 272, "the Otters win, as they have fewer voters"),

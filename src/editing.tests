@@ -16,6 +16,19 @@ test "undo takes back a change in either role, and a refused line leaves nothing
   expect duel.respond("undo") == board
 }
 
+test "a line that can't be read is told what was meant, and changes nothing" {
+  (line, answer) = each(
+    ("HINT now", "Type hint on a line by itself."),
+    ("A", "A ward's letter needs blocks, as in A c1, or a partner, as in AB."),
+    ("swap a1", "A swap is two blocks, as in swap c2 a3."),
+    ("map AAB", "A map is 36 letters from A to L, one for each block."),
+  )
+  var duel = new_duel(2, :draw, :normal)
+  board = duel.respond("show")
+  expect duel.respond(line) == "{answer}\n"
+  expect duel.respond("show") == board and duel.respond("undo") == "There's nothing to undo.\n"
+}
+
 test "a swap is one change, and within a ward it's none" {
   var duel = new_duel(2, :draw, :easy)
   board = duel.respond("map {ladder().letters()}")

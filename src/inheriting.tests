@@ -16,6 +16,13 @@ fn wrens_lead(duel: Duel, layout: Layout) -> F64 {
   mapmaker.secured_lead(outlook_in(duel), :wrens, WardMap.accept(layout))
 }
 
+test "the rules end with inheriting, and under a limit, with mending" {
+  (limit, mending) =
+    each((none, ""), (Percent.of(20), "Any wards that are out of range by then must be mended.\n"))
+  var duel = new_duel(2, :pair, :normal, limit: limit, inherits: true)
+  expect duel.respond("rules").ends_with("\nwith its wards but not its pairs.\n{mending}")
+}
+
 test "the player inherits the map that has just voted, and may hand it in as it is" {
   var duel = new_duel(2, :pair, :normal, inherits: true)
   first_map = samples.layout_of("AABBCD EABCCD EEBFFD GHHIJJ GGIIJK LLIKKK")

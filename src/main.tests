@@ -61,6 +61,15 @@ test "the end of the input leaves the duel" with scenarios {
   })
 }
 
+test "quit between the elections gives no verdict, and nothing more is read" with scenarios {
+  with_game(() => {
+    left = run_command("--seed 2 --first draw", input: "done\nquit\nshow\n")
+    expect left.exit_code == 0 and left.stdout.contains("District  Otters  Wrens  Seat")
+    expect left.stdout.cut_text("Press Enter to go on to the second election.\n").1
+      == "\nYou've left the duel.\n\n"
+  })
+}
+
 test "a whole duel ends with the second election's results, and then those of both" with scenarios {
   with_game(() => {
     played = run_command("--seed 2 --first draw", input: "done\n\nAG BC DE FK HI JL\ndone\n")
