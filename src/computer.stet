@@ -1,10 +1,12 @@
 // The computer's two moves, at each level of skill.
 import random { Rng }
 import ./city { Party }
+import ./clerk
 import ./forecast { Outlook }
 import ./limit { Limit }
 import ./mapmaker
 import ./strategy
+import ./surveyor
 import ./ward_map { Districts, WardMap }
 import ./wards { Layout }
 
@@ -26,7 +28,7 @@ pub fn draw(
   asked: Limit? = none,
   inherited: Layout? = none,
 ) -> WardMap {
-  claim mapmaker.has_limit_asked(result, asked)
+  claim surveyor.has_limit_asked(result, asked)
 
   // It improves on the map that it inherits, or else on the clerk's draft, though the easy level
   // judges maps as if nobody would move.
@@ -36,7 +38,7 @@ pub fn draw(
     if inherited is some(layout) {
       mapmaker.mended_map(layout, asked)
     } else {
-      clerks_draft(old rng, asked)
+      clerk.draft_and_dice(old rng, asked).0
     },
     result,
   )
@@ -44,16 +46,10 @@ pub fn draw(
   start = if inherited is some(layout) {
     mapmaker.mended_map(layout, asked)
   } else {
-    mapmaker.neutral_map(edit rng, asked)
+    clerk.make_draft(edit rng, asked)
   }
 
   mapmaker.improve(level.view_of(outlook), party, start, level.search_steps, edit rng)
-}
-
-// A claim can't call a function that rolls dice, so this rolls a copy.
-fn clerks_draft(rng: Rng, asked: Limit?) -> WardMap {
-  var dice = copy rng
-  mapmaker.neutral_map(edit dice, asked)
 }
 
 pub fn pair(level: Level, outlook: Outlook, party: Party, map: WardMap) -> Districts {

@@ -1,14 +1,15 @@
 import ./city { Votes }
+import ./clerk
 import ./duel {
   Role, drawing_turn_of, new_duel, outlook_in, pairing_turn_of, reach_second_election,
 }
 import ./election
+import ./grid
 import ./limit { Percent }
 import ./samples {
   every_night, ladder, layout_of, lead_if_nobody_moves, level_city, limit_of, outlook_of, trend_of,
 }
 import ./trends
-import ./grid
 
 fn average_secured_lead(level: Level) -> F64 {
   var total = 0.0, rng = random.new(0)
@@ -34,7 +35,7 @@ fn average_gain(level: Level, percent: Int, seeds: Size) -> F64 {
     var dice = random.stream(seed, 1)
     outlook = outlook_of(seed)
     asked = limit_of(seed, percent)
-    draft = clerks_draft(dice, asked)
+    (draft, _) = clerk.draft_and_dice(dice, asked)
     map = draw(level, outlook, :wrens, edit dice, asked)
     expect map.limit is not none and map.limit == draft.limit
     total += mapmaker.secured_lead(outlook, :wrens, map)
@@ -80,7 +81,7 @@ test "no pairing would do better than the computer's, over every possible night"
   (seed, level, party) = each((1, Level.normal, Party.otters), (2, Level.hard, Party.wrens))
   var rng = random.new(seed)
   outlook = outlook_of(seed)
-  map = mapmaker.neutral_map(edit rng)
+  map = clerk.make_draft(edit rng)
   mornings = every_night(outlook.trends).map(moves => trends.after_moves(outlook.city, moves))
   leads = map.pairings.map(pairs => {
     districts = map.districts(pairs) else panic("it's lawful")
@@ -109,7 +110,7 @@ test "the easy level finds a gain that its search wanders past" {
   }
 
   var dice = random.stream(3, 1), clerks_dice = random.stream(3, 1)
-  draft = mapmaker.neutral_map(edit clerks_dice)
+  draft = clerk.make_draft(edit clerks_dice)
   expect draft.layout == layout_of("AABBBB AACDEE CCCDDE FGGHHH FIJKLL FIJKKK")
   expect lead_if_nobody_moves(city, :wrens, draft) == 2 - 4
 
@@ -137,7 +138,7 @@ test "the computer keeps the gains of a map that it inherits" {
   seed = each(0..3)
   outlook = level.view_of(outlook_of(seed))
   var rng = random.new(seed)
-  earlier = mapmaker.improve(outlook, :wrens, mapmaker.neutral_map(edit rng), 3000, edit rng)
+  earlier = mapmaker.improve(outlook, :wrens, clerk.make_draft(edit rng), 3000, edit rng)
   map = draw(level, outlook_of(seed), :wrens, edit rng, inherited: earlier.layout)
   expect mapmaker.secured_lead(outlook, :wrens, map)
     >= mapmaker.secured_lead(outlook, :wrens, earlier)
@@ -149,9 +150,9 @@ test "the computer mends an inherited map, and gets no wider a limit than the cl
   outlook = outlook_of(seed)
   var rng = random.new(seed)
   asked = limit_of(seed, each(10, 30))
-  inherited = mapmaker.neutral_map(edit rng).layout
+  inherited = clerk.make_draft(edit rng).layout
   map = draw(:normal, outlook, :wrens, edit rng, asked, inherited)
-  expect map.limit == clerks_draft(rng, asked).limit
+  expect map.limit == clerk.draft_and_dice(rng, asked).0.limit
   expect mapmaker.secured_lead(outlook, :wrens, map)
     >= mapmaker.secured_lead(outlook, :wrens, mapmaker.mended_map(inherited, asked))
 }
@@ -163,7 +164,7 @@ test "the computer's map can be drawn again without the night's dice, in either 
   first_role = each(Role.all)
   var duel = new_duel(1, first_role, level), dice = random.stream(1, 1)
   if first_role == :draw {
-    _ = mapmaker.neutral_map(edit dice)
+    _ = clerk.make_draft(edit dice)
     _ = reach_second_election(edit duel)
   }
 

@@ -4,6 +4,7 @@ part duel_rules
 import random { Rng }
 import ./census { Census }
 import ./city { City, Party }
+import ./clerk
 import ./coach
 import ./command { Command, Refusal }
 import ./computer { Level }
@@ -105,7 +106,7 @@ fn Duel.begin_election(edit self, role: Role, inherited: Layout?) {
       :drawing(DrawingTurn(layout, mended.limit))
     }
     :draw => {
-      draft = mapmaker.neutral_map(edit @map_dice, asked)
+      draft = clerk.make_draft(edit @map_dice, asked)
       :drawing(DrawingTurn(draft.layout, draft.limit))
     }
     :pair => {

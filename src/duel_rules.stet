@@ -1,6 +1,8 @@
 // What one line from the player may do to a duel. Only claims use these definitions.
 part of duel
 
+import ./clerk
+
 // Nobody has moved or voted, and no dice have been rolled. The player may have left.
 spec fn stands_still(before: Duel, after: Duel) -> Bool {
   after.outlook == before.outlook
@@ -128,7 +130,7 @@ spec fn begins_election(duel: Duel, role: Role, inherited: Layout?, map_dice: Rn
         and identical(duel.map_dice, map_dice)
     }
     :draw => {
-      (draft, dice) = clerks_draft(map_dice, asked)
+      (draft, dice) = clerk.draft_and_dice(map_dice, asked)
       duel.phase is :drawing(turn)
         and turn.draft == draft.layout
         and can_hand_in(duel)
@@ -158,7 +160,7 @@ spec fn begins_duel(duel: Duel, setup: Setup) -> Bool {
     and begins_election(duel, setup.first_role, none, random.stream(setup.seed, 1))
 }
 
-// A claim can't call a function that rolls dice, so these five roll a copy.
+// A claim can't call a function that rolls dice, so these four roll a copy.
 fn new_city(take dice: Rng) -> (City, Rng) {
   city = City.generate(edit dice)
   (city, dice)
@@ -172,11 +174,6 @@ fn posted_trends(city: City, take dice: Rng) -> (List<Trend>, Rng) {
 fn rolled_moves(posted: [Trend], take dice: Rng) -> (List<Move>, Rng) {
   moves = trends.roll(posted, edit dice)
   (moves, dice)
-}
-
-fn clerks_draft(take dice: Rng, asked: Limit?) -> (WardMap, Rng) {
-  draft = mapmaker.neutral_map(edit dice, asked)
-  (draft, dice)
 }
 
 fn computers_map(

@@ -1,6 +1,6 @@
 import random { Rng }
+import ./clerk
 import ./election
-import ./mapmaker
 import ./samples { every_night, ladder, level_city, outlook_of, rungs, trend_of }
 import ./ward_map { Districts }
 
@@ -25,7 +25,7 @@ test "a move within a district changes nothing" {
 }
 
 fn random_districts(edit rng: Rng) -> Districts {
-  map = mapmaker.neutral_map(edit rng)
+  map = clerk.make_draft(edit rng)
   pairs = rng.choice(map.pairings) else panic("a map has a pairing")
   map.districts(pairs) else panic("it's lawful")
 }

@@ -8,6 +8,7 @@ import ./limit { Limit }
 import ./mender
 import ./strategy { Worth }
 import ./surveyor
+import ./walk
 import ./ward_map { WardMap, is_lawful_map }
 import ./wards { Layout, Ward, ward_count }
 
@@ -15,78 +16,14 @@ import ./wards { Layout, Ward, ward_count }
 // as well as each other in trials.
 const first_temperature = 0.3
 
-// There's a limit just if one was asked for, and it's no wider than a lawful map needs.
-pub spec fn has_limit_asked(map: WardMap, asked: Limit?) -> Bool {
-  if asked is some(wanted) {
-    map.limit is some(limit) and surveyor.is_widened_as_needed(limit, wanted)
-  } else {
-    map.limit is none
-  }
-}
-
-// Returns a random map, which takes no notice of the parties or the trends. It keeps the limit
-// that's asked for, widened if it has to be.
-pub fn neutral_map(edit rng: Rng, asked: Limit? = none) -> WardMap {
-  claim has_limit_asked(result, asked)
-
-  var map = if asked is some(limit) { surveyor.tightest_map(limit) } else { strips() }
-  for _ in 0..1500 {
-    invariant has_limit_asked(map, asked)
-
-    if nearby_map(map, edit rng) is some(next) { map = next }
-  }
-
-  relettered(map)
-}
-
 // Returns an earlier election's map, mended if it's out of range now. The limit is widened only as
 // it would be for a new map, and never to spare this one.
 pub fn mended_map(inherited: Layout, asked: Limit?) -> WardMap {
-  claim has_limit_asked(result, asked)
+  claim surveyor.has_limit_asked(result, asked)
   claim if is_lawful_map(inherited, result.limit) { result.layout == inherited }
 
   limit = if asked is some(wanted) { surveyor.tightest_map(wanted).limit } else { none }
   mender.nearest_map(inherited, limit)
-}
-
-fn strips() -> WardMap {
-  layout = Layout.parse("AAABBB CCCDDD EEEFFF GGGHHH IIIJJJ KKKLLL") else panic("it's a layout")
-  WardMap.accept(layout) catch _ { panic("the strips can be paired") }
-}
-
-// Tries to give a block to the ward beside it. Half of the time that ward passes on a block of its
-// own, which gets the search past wards that are full, and past a limit. Returns none if the result
-// isn't lawful.
-fn nearby_map(map: WardMap, edit rng: Rng) -> WardMap? {
-  var layout = map.layout
-  receiver = try give_away(edit layout, rng.below(block_count), edit rng)
-  if rng.chance(0.5) {
-    block = rng.choice(layout.blocks_of(receiver)) else panic("the ward has just gained a block")
-    _ = give_away(edit layout, block, edit rng)
-  }
-
-  if layout == map.layout { return none }
-  WardMap.accept(layout, map.limit) catch _ { return none }
-}
-
-// Returns the ward that the block went to, or none if it touches no other.
-fn give_away(edit layout: Layout, block: Block, edit rng: Rng) -> Ward? {
-  across = grid.all_blocks.filter(
-    other => grid.touches(block, other) and layout.ward_of[other] != layout.ward_of[block]
-  )
-  layout.ward_of[block] = layout.ward_of[try rng.choice(across)]
-  layout.ward_of[block]
-}
-
-// Letters the wards in reading order, so that they're easy to find.
-fn relettered(map: WardMap) -> WardMap {
-  var layout = map.layout, seen = List<Ward>()
-  for edit ward in layout.ward_of {
-    seen.push_unique(ward)
-    ward = seen.find(ward) else panic("it was just added")
-  }
-
-  WardMap.accept(layout, map.limit) catch _ { panic("the letters make no difference to the rules") }
 }
 
 // Returns the lead in seats that the mapmaker can expect if its rival pairs as well as possible.
@@ -202,7 +139,7 @@ spec fn can_gain(outlook: Outlook, mapmaker: Party, map: WardMap) -> Bool {
 // change would improve.
 pub spec fn improves_on(outlook: Outlook, mapmaker: Party, draft: WardMap, map: WardMap) -> Bool {
   any found: WardMap {
-    map == relettered(found)
+    map == walk.relettered(found)
       and (is_better(outlook, mapmaker, found, draft)
         or (found == draft and not can_gain(outlook, mapmaker, draft)))
   }
@@ -228,7 +165,7 @@ pub fn improve(
     invariant best == start or is_better(outlook, mapmaker, best, start)
     invariant current.limit == start.limit and best.limit == start.limit
 
-    candidate = nearby_map(current, edit rng) else continue
+    candidate = walk.nearby_map(current, edit rng) else continue
     lead = secured_lead(outlook, mapmaker, candidate)
     temperature = first_temperature * F64(steps - step) / F64(steps)
     if lead < current_lead and not rng.chance(((lead - current_lead) / temperature).exp()) {
@@ -249,7 +186,7 @@ pub fn improve(
     best = found.map
   }
 
-  relettered(best)
+  walk.relettered(best)
 }
 
 // This change makes this map.

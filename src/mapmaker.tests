@@ -1,11 +1,13 @@
 import ./census { Census }
+import ./clerk
 import ./samples { limit_of, outlook_of }
 import ./trends
+import ./walk
 
 test "the search never returns a worse map than it was given" (seed: Int, party: Party, steps: u8) {
   var rng = random.new(seed)
   outlook = outlook_of(seed)
-  start = neutral_map(edit rng)
+  start = clerk.make_draft(edit rng)
   improved = improve(outlook, party, start, steps, edit rng)
   expect secured_lead(outlook, party, improved) >= secured_lead(outlook, party, start)
 }
@@ -13,7 +15,7 @@ test "the search never returns a worse map than it was given" (seed: Int, party:
 test "however short the search, it does better if a hint would" (seed: Int, party: Party) {
   var rng = random.new(seed)
   outlook = outlook_of(seed)
-  start = neutral_map(edit rng)
+  start = clerk.make_draft(edit rng)
   if best_single_change(outlook, party, start) is none { return }
   improved = improve(outlook, party, start, each(0, 5), edit rng)
   expect secured_lead(outlook, party, improved) > secured_lead(outlook, party, start)
@@ -25,7 +27,7 @@ test "a map's secured lead is that of the pairing that's worst for its maker" (
 ) {
   var rng = random.new(seed)
   outlook = outlook_of(seed)
-  map = neutral_map(edit rng)
+  map = clerk.make_draft(edit rng)
   leads = map.pairings.filter_map(pairs => map.districts(pairs)).map(districts => {
     strategy.expected_seats(outlook, party, districts)
       - strategy.expected_seats(outlook, party.rival(), districts)
@@ -35,27 +37,22 @@ test "a map's secured lead is that of the pairing that's worst for its maker" (
   expect (secured_lead(outlook, party, map) - worst).abs() < 1e-9
 }
 
-test "wards are lettered in reading order" {
-  map = WardMap.accept(samples.layout_of("LLLBBB CCCAAA EEEFFF GGGHHH IIIJJJ KKKDDD"))
-  expect relettered(map).layout == samples.ladder()
-}
-
 test "a map is worth the same, however it's lettered" (seed: Int, party: Party) {
   var rng = random.new(seed), letters = copy wards.all_wards
   outlook = outlook_of(seed)
-  map = neutral_map(edit rng)
+  map = clerk.make_draft(edit rng)
   rng.shuffle(edit letters)
   var layout = copy map.layout
   for edit ward in layout.ward_of { ward = letters[ward] }
   shuffled = WardMap.accept(layout)
   expect secured_lead(outlook, party, shuffled) == secured_lead(outlook, party, map)
-  expect relettered(shuffled).layout == map.layout
+  expect walk.relettered(shuffled).layout == map.layout
 }
 
 test "a suggested change is one block, and is an improvement" (seed: Int, party: Party) {
   var rng = random.new(seed)
   outlook = outlook_of(seed)
-  map = neutral_map(edit rng)
+  map = clerk.make_draft(edit rng)
   found = best_single_change(outlook, party, map) else return
   :assign(block, ward) = found.change else panic("there are no swaps without a limit")
   var expected = copy map.layout
@@ -70,7 +67,7 @@ test "under a limit, no block or swap does better than the suggested change" (
 ) {
   outlook = outlook_of(seed)
   var rng = random.new(seed)
-  map = neutral_map(edit rng, limit_of(seed, each(10, 30)))
+  map = clerk.make_draft(edit rng, limit_of(seed, each(10, 30)))
   var layouts = List<Layout>()
   for block in grid.all_blocks {
     for other in grid.all_blocks {
@@ -94,10 +91,10 @@ test "under a limit, the shortest search takes a swap if no single block would g
   seed = each(0..20)
   outlook = outlook_of(seed)
   var rng = random.new(0)
-  start = neutral_map(edit rng, limit_of(seed, 20))
+  start = clerk.make_draft(edit rng, limit_of(seed, 20))
   found = best_single_change(outlook, :wrens, start) else return
   expect found.change is :swap(_, _)
-  expect improve(outlook, :wrens, start, 0, edit rng) == relettered(found.map)
+  expect improve(outlook, :wrens, start, 0, edit rng) == walk.relettered(found.map)
 }
 
 // These mends are too long for the referee. Turned around, the city is searched in another order,
@@ -108,7 +105,7 @@ test "the best mend is as near and as good with the city upside down" (
 ) {
   set_time_limit(120s)
   var rng = random.new(seed)
-  draft = neutral_map(edit rng).layout
+  draft = clerk.make_draft(edit rng).layout
   outlook = outlook_of(seed)
   rule = surveyor.tightest_map(limit_of(seed, percent)).limit else panic("it was asked for")
 

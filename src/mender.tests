@@ -1,7 +1,7 @@
 import random
 import ./census { Census }
+import ./clerk
 import ./grid { Block }
-import ./mapmaker
 import ./samples { ladder, layout_of, limit_of, unpairable }
 
 test "a map that's in range is kept, letters and all" {
@@ -27,7 +27,7 @@ test "wards that are in range but can't be paired don't count as a map" {
 // The draft is one way back, so the search has to find one that's as short.
 test "no lawful map is nearer than the mended one" (seed: Size, percent: limit.Percent) {
   var rng = random.new(seed)
-  draft = mapmaker.neutral_map(edit rng, limit_of(seed, percent))
+  draft = clerk.make_draft(edit rng, limit_of(seed, percent))
   var layout = copy draft.layout
   for _ in 0..6 {
     block: Block = rng.below(block_count)
@@ -39,7 +39,7 @@ test "no lawful map is nearer than the mended one" (seed: Size, percent: limit.P
 
 test "a map is mended even if it ignored a tight limit" (seed: Size) {
   var rng = random.new(seed)
-  layout = mapmaker.neutral_map(edit rng).layout
-  draft = mapmaker.neutral_map(edit rng, limit_of(seed, 10))
+  layout = clerk.make_draft(edit rng).layout
+  draft = clerk.make_draft(edit rng, limit_of(seed, 10))
   expect layout.moves_to(nearest_map(layout, draft.limit).layout) <= layout.moves_to(draft.layout)
 }

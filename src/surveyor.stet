@@ -7,7 +7,7 @@ import ./limit { Limit }
 import ./pairs { Pairs }
 import ./shapes
 import ./ward_map { WardMap, has_lawful_shape, is_in_range, is_lawful_map, is_pairing }
-import ./wards { Layout, Region, Ward, are_neighbors, cuts_in_two, is_connected, ward_count }
+import ./wards { Layout, Region, Ward, are_neighbors, ward_count }
 
 pub spec fn rules_out_every_map(limit: Limit) -> Bool {
   every layout: Layout { not is_lawful_map(layout, limit) }
@@ -20,6 +20,24 @@ pub spec fn is_widened_as_needed(limit: Limit, asked: Limit) -> Bool {
     and every percent in asked.percent..limit.percent {
       rules_out_every_map(Limit { census: asked.census, percent })
     }
+}
+
+// There's a limit just if one was asked for, and it's no wider than a lawful map needs.
+pub spec fn has_limit_asked(map: WardMap, asked: Limit?) -> Bool {
+  if asked is some(wanted) {
+    map.limit is some(limit) and is_widened_as_needed(limit, wanted)
+  } else {
+    map.limit is none
+  }
+}
+
+// Returns a lawful map, and always the same one for the same limit.
+pub fn some_map(asked: Limit?) -> WardMap {
+  claim has_limit_asked(result, asked)
+
+  if asked is some(limit) { return tightest_map(limit) }
+  strips = Layout.parse("AAABBB CCCDDD EEEFFF GGGHHH IIIJJJ KKKLLL") else panic("it's a layout")
+  WardMap.accept(strips) catch _ { panic("the strips can be paired") }
 }
 
 // Returns a map that keeps this limit, or else the smallest whole percent that any map can keep.

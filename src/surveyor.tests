@@ -1,6 +1,6 @@
 import random
 import ./census { Census }
-import ./mapmaker
+import ./clerk
 import ./samples { layout_of, limit_of, unpairable }
 
 // Shares 12,000 households among each ward's blocks at random, so that these wards are exactly
@@ -18,7 +18,7 @@ fn balanced_for(layout: Layout, seed: Int) -> Census {
 
 test "a limit that some map keeps isn't widened, however few maps do" (seed: Int) {
   var rng = random.new(seed)
-  exact = Limit { census: balanced_for(mapmaker.neutral_map(edit rng).layout, seed), percent: 0 }
+  exact = Limit { census: balanced_for(clerk.make_draft(edit rng).layout, seed), percent: 0 }
   expect tightest_map(exact).limit == exact
 }
 
