@@ -15,7 +15,7 @@ fn average_secured_lead(level: Level) -> F64 {
   var total = 0.0, rng = random.new(0)
   for seed in 0..6 {
     outlook = outlook_of(seed)
-    total += mapmaker.secured_lead(outlook, :wrens, draw(level, outlook, :wrens, edit rng))
+    total += strategy.secured_lead(outlook, :wrens, draw(level, outlook, :wrens, edit rng))
   }
 
   total / 6.0
@@ -38,8 +38,8 @@ fn average_gain(level: Level, percent: Int, seeds: Size) -> F64 {
     (draft, _) = clerk.draft_and_dice(dice, asked)
     map = draw(level, outlook, :wrens, edit dice, asked)
     expect map.limit is not none and map.limit == draft.limit
-    total += mapmaker.secured_lead(outlook, :wrens, map)
-      - mapmaker.secured_lead(outlook, :wrens, draft)
+    total += strategy.secured_lead(outlook, :wrens, map)
+      - strategy.secured_lead(outlook, :wrens, draft)
   }
 
   total / F64(seeds)
@@ -140,8 +140,8 @@ test "the computer keeps the gains of a map that it inherits" {
   var rng = random.new(seed)
   earlier = mapmaker.improve(outlook, :wrens, clerk.make_draft(edit rng), 3000, edit rng)
   map = draw(level, outlook_of(seed), :wrens, edit rng, inherited: earlier.layout)
-  expect mapmaker.secured_lead(outlook, :wrens, map)
-    >= mapmaker.secured_lead(outlook, :wrens, earlier)
+  expect strategy.secured_lead(outlook, :wrens, map)
+    >= strategy.secured_lead(outlook, :wrens, earlier)
 }
 
 test "the computer mends an inherited map, and gets no wider a limit than the clerk would" (
@@ -153,8 +153,8 @@ test "the computer mends an inherited map, and gets no wider a limit than the cl
   inherited = clerk.make_draft(edit rng).layout
   map = draw(:normal, outlook, :wrens, edit rng, asked, inherited)
   expect map.limit == clerk.draft_and_dice(rng, asked).0.limit
-  expect mapmaker.secured_lead(outlook, :wrens, map)
-    >= mapmaker.secured_lead(outlook, :wrens, mapmaker.mended_map(inherited, asked))
+  expect strategy.secured_lead(outlook, :wrens, map)
+    >= strategy.secured_lead(outlook, :wrens, mapmaker.mended_map(inherited, asked))
 }
 
 // The night's dice also post the trends, so they can't be swapped before the computer draws.
@@ -206,6 +206,6 @@ test "under a limit, the computer starts from the draft that the player would be
     return
   }
 
-  expect mapmaker.secured_lead(outlook_in(drawing), :wrens, computers.map)
-    > mapmaker.secured_lead(outlook_in(drawing), :wrens, clerks.finish())
+  expect strategy.secured_lead(outlook_in(drawing), :wrens, computers.map)
+    > strategy.secured_lead(outlook_in(drawing), :wrens, clerks.finish())
 }

@@ -1,8 +1,6 @@
 // What one line from the player may do to a duel. Only claims use these definitions.
 part of duel
 
-import ./clerk
-
 // Nobody has moved or voted, and no dice have been rolled. The player may have left.
 spec fn stands_still(before: Duel, after: Duel) -> Bool {
   after.outlook == before.outlook

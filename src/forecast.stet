@@ -62,6 +62,7 @@ fn spread(counts: [Int], outcomes: Int) -> List<Int> {
 }
 
 // The nights on which the party gains a seat on its rival, less those on which it drops one.
+// strategy.stet says how an edge relates to the expected lead in seats.
 pub fn Forecast.edge(self) -> Int { @nights_won - @nights_lost }
 
 // How many equally likely ways the night could go.

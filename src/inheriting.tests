@@ -7,13 +7,13 @@ import ./duel {
 import ./election
 import ./guide
 import ./limit { Percent }
-import ./mapmaker
 import ./samples { ladder, lead_if_nobody_moves }
+import ./strategy
 import ./ward_map { WardMap }
 import ./wards { Layout, Ward }
 
 fn wrens_lead(duel: Duel, layout: Layout) -> F64 {
-  mapmaker.secured_lead(outlook_in(duel), :wrens, WardMap.accept(layout))
+  strategy.secured_lead(outlook_in(duel), :wrens, WardMap.accept(layout))
 }
 
 test "the rules end with inheriting, and under a limit, with mending" {

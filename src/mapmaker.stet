@@ -6,7 +6,7 @@ import ./forecast { Outlook }
 import ./grid { Block, block_count }
 import ./limit { Limit }
 import ./mender
-import ./strategy { Worth }
+import ./strategy
 import ./surveyor
 import ./walk
 import ./ward_map { WardMap, is_lawful_map }
@@ -26,19 +26,14 @@ pub fn mended_map(inherited: Layout, asked: Limit?) -> WardMap {
   mender.nearest_map(inherited, limit)
 }
 
-// Returns the lead in seats that the mapmaker can expect if its rival pairs as well as possible.
-pub fn secured_lead(outlook: Outlook, mapmaker: Party, map: WardMap) -> F64 {
-  worth = Worth.expected(outlook, mapmaker.rival(), map)
-  -F64(worth.total(strategy.best_districts(map, worth).pairs)) / F64(outlook.night_count())
-}
-
 // Of the nearest lawful maps, returns the first that secures the largest lead. This is advice for
 // the player. The computer starts from `mended_map`, which takes no notice of the parties.
 pub fn best_mend(outlook: Outlook, mapmaker: Party, draft: Layout, limit: Limit?) -> WardMap {
   claim result.limit == limit
 
   mends = mender.nearest_maps(draft, limit, wants_all: true)
-  mends.max_by(map => secured_lead(outlook, mapmaker, map)) else panic("there's always a mend")
+  mends.max_by(map => strategy.secured_lead(outlook, mapmaker, map))
+    else panic("there's always a mend")
 }
 
 // The smallest changes to a map, which are those that a hint suggests.
@@ -121,7 +116,7 @@ spec fn makes(before: Layout, change: Change, after: Layout) -> Bool {
 }
 
 spec fn is_better(outlook: Outlook, mapmaker: Party, map: WardMap, other: WardMap) -> Bool {
-  secured_lead(outlook, mapmaker, map) > secured_lead(outlook, mapmaker, other)
+  strategy.secured_lead(outlook, mapmaker, map) > strategy.secured_lead(outlook, mapmaker, other)
 }
 
 // This change makes a lawful map, and a better one.
@@ -158,15 +153,15 @@ pub fn improve(
   claim improves_on(outlook, mapmaker, start, result)
   claim result.limit == start.limit
 
-  var current = start, current_lead = secured_lead(outlook, mapmaker, start)
+  var current = start, current_lead = strategy.secured_lead(outlook, mapmaker, start)
   var best = start, best_lead = current_lead
   for step in 0..steps {
-    invariant identical(best_lead, secured_lead(outlook, mapmaker, best))
+    invariant identical(best_lead, strategy.secured_lead(outlook, mapmaker, best))
     invariant best == start or is_better(outlook, mapmaker, best, start)
     invariant current.limit == start.limit and best.limit == start.limit
 
     candidate = walk.nearby_map(current, edit rng) else continue
-    lead = secured_lead(outlook, mapmaker, candidate)
+    lead = strategy.secured_lead(outlook, mapmaker, candidate)
     temperature = first_temperature * F64(steps - step) / F64(steps)
     if lead < current_lead and not rng.chance(((lead - current_lead) / temperature).exp()) {
       continue
@@ -201,19 +196,19 @@ pub fn best_single_change(outlook: Outlook, mapmaker: Party, map: WardMap) -> Im
   }
 
   changes = all_changes(map.limit)
-  var best: Improvement? = none, best_lead = secured_lead(outlook, mapmaker, map)
+  var best: Improvement? = none, best_lead = strategy.secured_lead(outlook, mapmaker, map)
   for at, change in changes {
     invariant if best is some(found) {
       is_better(outlook, mapmaker, found.map, map)
         and found.map.limit == map.limit
-        and best_lead > secured_lead(outlook, mapmaker, map)
+        and best_lead > strategy.secured_lead(outlook, mapmaker, map)
     } else {
-      identical(best_lead, secured_lead(outlook, mapmaker, map))
+      identical(best_lead, strategy.secured_lead(outlook, mapmaker, map))
         and every tried in changes[..at] { not gains(outlook, mapmaker, map, tried) }
     }
 
     next = changed(map, change) else continue
-    lead = secured_lead(outlook, mapmaker, next)
+    lead = strategy.secured_lead(outlook, mapmaker, next)
     if lead > best_lead {
       best = Improvement { change, map: next }
       best_lead = lead

@@ -9,7 +9,8 @@ test "the search never returns a worse map than it was given" (seed: Int, party:
   outlook = outlook_of(seed)
   start = clerk.make_draft(edit rng)
   improved = improve(outlook, party, start, steps, edit rng)
-  expect secured_lead(outlook, party, improved) >= secured_lead(outlook, party, start)
+  expect strategy.secured_lead(outlook, party, improved)
+    >= strategy.secured_lead(outlook, party, start)
 }
 
 test "however short the search, it does better if a hint would" (seed: Int, party: Party) {
@@ -18,35 +19,8 @@ test "however short the search, it does better if a hint would" (seed: Int, part
   start = clerk.make_draft(edit rng)
   if best_single_change(outlook, party, start) is none { return }
   improved = improve(outlook, party, start, each(0, 5), edit rng)
-  expect secured_lead(outlook, party, improved) > secured_lead(outlook, party, start)
-}
-
-test "a map's secured lead is that of the pairing that's worst for its maker" (
-  seed: Int,
-  party: Party,
-) {
-  var rng = random.new(seed)
-  outlook = outlook_of(seed)
-  map = clerk.make_draft(edit rng)
-  leads = map.pairings.filter_map(pairs => map.districts(pairs)).map(districts => {
-    strategy.expected_seats(outlook, party, districts)
-      - strategy.expected_seats(outlook, party.rival(), districts)
-  })
-
-  worst = leads.min_by(lead => lead) else panic("a map has a pairing")
-  expect (secured_lead(outlook, party, map) - worst).abs() < 1e-9
-}
-
-test "a map is worth the same, however it's lettered" (seed: Int, party: Party) {
-  var rng = random.new(seed), letters = copy wards.all_wards
-  outlook = outlook_of(seed)
-  map = clerk.make_draft(edit rng)
-  rng.shuffle(edit letters)
-  var layout = copy map.layout
-  for edit ward in layout.ward_of { ward = letters[ward] }
-  shuffled = WardMap.accept(layout)
-  expect secured_lead(outlook, party, shuffled) == secured_lead(outlook, party, map)
-  expect walk.relettered(shuffled).layout == map.layout
+  expect strategy.secured_lead(outlook, party, improved)
+    > strategy.secured_lead(outlook, party, start)
 }
 
 test "a suggested change is one block, and is an improvement" (seed: Int, party: Party) {
@@ -58,7 +32,8 @@ test "a suggested change is one block, and is an improvement" (seed: Int, party:
   var expected = copy map.layout
   expected.ward_of[block] = ward
   expect found.map.layout == expected
-  expect secured_lead(outlook, party, found.map) > secured_lead(outlook, party, map)
+  expect strategy.secured_lead(outlook, party, found.map)
+    > strategy.secured_lead(outlook, party, map)
 }
 
 test "under a limit, no block or swap does better than the suggested change" (
@@ -83,7 +58,8 @@ test "under a limit, no block or swap does better than the suggested change" (
   expect layouts.has(suggested.layout) and suggested.limit == map.limit
   for layout in layouts {
     rival = WardMap.accept(layout, map.limit) catch _ { continue }
-    expect secured_lead(outlook, party, rival) <= secured_lead(outlook, party, suggested)
+    expect strategy.secured_lead(outlook, party, rival)
+      <= strategy.secured_lead(outlook, party, suggested)
   }
 }
 
@@ -120,5 +96,6 @@ test "the best mend is as near and as good with the city upside down" (
   turned_mend =
     best_mend(turned, :otters, turned_draft, Limit { ..rule, census: Census(turned.city) })
   expect draft.moves_to(mend.layout) == turned_draft.moves_to(turned_mend.layout)
-  expect secured_lead(outlook, :otters, mend) == secured_lead(turned, :otters, turned_mend)
+  expect strategy.secured_lead(outlook, :otters, mend)
+    == strategy.secured_lead(turned, :otters, turned_mend)
 }

@@ -4,7 +4,7 @@ import ./city { Party }
 import ./election { Seat }
 import ./forecast { Outlook }
 import ./pairs { Pairs }
-import ./strategy { Worth }
+import ./strategy { Edges }
 import ./trends
 import ./ward_map { Districts, WardMap }
 
@@ -48,7 +48,7 @@ pub fn merit(outlook: Outlook, player: Party, earlier: [Seat], districts: Distri
     result.duels_won == winning_nights(outlook, player, earlier, districts)
   }
 
-  edge = Worth.expected(outlook, player, districts.map).total(districts.pairs)
+  edge = Edges(outlook, player, districts.map).total(districts.pairs)
   if earlier.is_empty() { return Merit { duels_won: 0, duels_drawn: 0, edge } }
 
   champions = outlook.mornings()

@@ -1,19 +1,26 @@
 // Choosing the best pairing of a map, which is also how a mapmaker anticipates the other side.
+//
+// Pairings and maps are judged by a party's expected lead in seats, which comes in two units:
+// - An *expected lead* is in seats, on average over all the equally likely nights.
+// - An *edge* is the same thing added up over those nights, so it's the lead times their number.
+//   It's a whole number, which lets ties be found exactly. A pairing's edge is the sum of its
+//   districts', and one party's is the negative of the other's.
+// A map's *secured lead* is its maker's expected lead under the other side's best pairing.
 import ./city { Party }
 import ./forecast { Outlook }
 import ./pairs { Pairs }
 import ./ward_map { Districts, WardMap, is_pairing }
 import ./wards { Layout, Ward, are_neighbors, ward_count }
 
-// What each two neighboring wards would be worth to a party as a district. It's kept under the
+// The edge that each two neighboring wards would give a party as a district. It's kept under the
 // earlier ward, and every other entry is 0.
-pub data Worth { of_pair: [[Int; ward_count]; ward_count] }
+pub data Edges { of_pair: [[Int; ward_count]; ward_count] }
 
-pub spec fn Worth.exact_total(self, pairs: Pairs) -> Int {
+pub spec fn Edges.exact_total(self, pairs: Pairs) -> Int {
   range_list(0, ward_count).sum(ward => @of_pair[ward][pairs.partner[ward]])
 }
 
-pub fn Worth.total(self, pairs: Pairs) -> Int {
+pub fn Edges.total(self, pairs: Pairs) -> Int {
   claim result == @exact_total(pairs)
 
   var total = 0
@@ -33,9 +40,7 @@ pub spec fn pair_edge(
   forecast.nights_won - forecast.nights_lost
 }
 
-// Values each district by its edge, so a pairing's total is in proportion to the lead in seats
-// that the party can expect.
-pub fn Worth.expected(outlook: Outlook, party: Party, map: WardMap) -> Worth {
+pub fn Edges.new(outlook: Outlook, party: Party, map: WardMap) -> Edges {
   claim every one: Ward {
     every other: Ward {
       result.of_pair[one][other] == pair_edge(outlook, party, map.layout, one, other)
@@ -43,12 +48,12 @@ pub fn Worth.expected(outlook: Outlook, party: Party, map: WardMap) -> Worth {
   }
 
   borders = map.layout.borders()
-  var worth = Worth { of_pair: [[0; ward_count]; ward_count] }
+  var edges = Edges { of_pair: [[0; ward_count]; ward_count] }
   for one in 0..ward_count {
     for other in one + 1..ward_count {
       invariant every a: Ward {
         every b: Ward {
-          worth.of_pair[a][b]
+          edges.of_pair[a][b]
             == if a < one or (a == one and b < other) {
               pair_edge(outlook, party, map.layout, a, b)
             } else {
@@ -58,32 +63,32 @@ pub fn Worth.expected(outlook: Outlook, party: Party, map: WardMap) -> Worth {
       }
 
       if borders[one][other] {
-        worth.of_pair[one][other] = outlook.forecast(party, map.layout, one, other).edge()
+        edges.of_pair[one][other] = outlook.forecast(party, map.layout, one, other).edge()
       }
     }
   }
 
-  worth
+  edges
 }
 
-pub fn best_districts(map: WardMap, worth: Worth) -> Districts {
+pub fn best_districts(map: WardMap, edges: Edges) -> Districts {
   claim result.map == map
 
   // No lawful pairing is overlooked.
   claim every pairs: Pairs {
-    if is_pairing(map.layout, pairs) { worth.exact_total(pairs) <= worth.exact_total(result.pairs) }
+    if is_pairing(map.layout, pairs) { edges.exact_total(pairs) <= edges.exact_total(result.pairs) }
   }
 
-  best = map.pairings.max_by(pairs => worth.total(pairs)) else panic("a map has a pairing")
+  best = map.pairings.max_by(pairs => edges.total(pairs)) else panic("a map has a pairing")
   map.districts(best) else panic("a map's pairings are lawful")
 }
 
 // No lawful pairing of the same map has forecasts that add up to more for this party.
 pub spec fn is_best_reply(outlook: Outlook, party: Party, chosen: Districts) -> Bool {
-  worth = Worth.expected(outlook, party, chosen.map)
+  edges = Edges(outlook, party, chosen.map)
   every pairs: Pairs {
     if is_pairing(chosen.map.layout, pairs) {
-      worth.exact_total(pairs) <= worth.exact_total(chosen.pairs)
+      edges.exact_total(pairs) <= edges.exact_total(chosen.pairs)
     }
   }
 }
@@ -92,7 +97,7 @@ pub spec fn is_best_reply(outlook: Outlook, party: Party, chosen: Districts) -> 
 pub fn best_reply(outlook: Outlook, party: Party, map: WardMap) -> Districts {
   claim result.map == map and is_best_reply(outlook, party, result)
 
-  best_districts(map, Worth.expected(outlook, party, map))
+  best_districts(map, Edges(outlook, party, map))
 }
 
 // Returns how many seats the party would win, on average over the ways that the night could go.
@@ -104,4 +109,10 @@ pub fn expected_seats(outlook: Outlook, party: Party, districts: Districts) -> F
   }
 
   seats
+}
+
+// Returns the lead in seats that the mapmaker can expect if its rival pairs as well as possible.
+pub fn secured_lead(outlook: Outlook, mapmaker: Party, map: WardMap) -> F64 {
+  edges = Edges(outlook, mapmaker.rival(), map)
+  -F64(edges.total(best_districts(map, edges).pairs)) / F64(outlook.night_count())
 }

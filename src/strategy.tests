@@ -1,5 +1,8 @@
-import ./samples { ladder, level_city, trend_of }
+import random
+import ./clerk
+import ./samples { ladder, level_city, outlook_of, trend_of }
 import ./trends { Trend }
+import ./walk
 
 // The Otters lead by 4 in ward A and by 4 in ward B, and trail by 1 in wards C and D.
 fn outlook_with(take trends: List<Trend>) -> Outlook {
@@ -30,4 +33,31 @@ test "the best pairing allows for the trends" {
   expect districts.pairs.list()[4..] == [(8, 10), (9, 11)]
   expect expected_seats(outlook, :otters, districts) == 2.0
   expect expected_seats(outlook, :wrens, districts) == 2.0
+}
+
+test "a map's secured lead is that of the pairing that's worst for its maker" (
+  seed: Int,
+  party: Party,
+) {
+  var rng = random.new(seed)
+  outlook = outlook_of(seed)
+  map = clerk.make_draft(edit rng)
+  leads = map.pairings.filter_map(pairs => map.districts(pairs)).map(districts => {
+    expected_seats(outlook, party, districts) - expected_seats(outlook, party.rival(), districts)
+  })
+
+  worst = leads.min_by(lead => lead) else panic("a map has a pairing")
+  expect (secured_lead(outlook, party, map) - worst).abs() < 1e-9
+}
+
+test "a map is worth the same, however it's lettered" (seed: Int, party: Party) {
+  var rng = random.new(seed), letters = copy wards.all_wards
+  outlook = outlook_of(seed)
+  map = clerk.make_draft(edit rng)
+  rng.shuffle(edit letters)
+  var layout = copy map.layout
+  for edit ward in layout.ward_of { ward = letters[ward] }
+  shuffled = WardMap.accept(layout)
+  expect secured_lead(outlook, party, shuffled) == secured_lead(outlook, party, map)
+  expect walk.relettered(shuffled).layout == map.layout
 }
