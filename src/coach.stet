@@ -1,4 +1,5 @@
 // Explains the choices to the player, using only what's known before the night.
+import ./changes
 import ./city { Party }
 import ./computer { Level }
 import ./election { Seat }
@@ -83,7 +84,7 @@ pub fn preview(outlook: Outlook, player: Party, map: WardMap) -> Text {
 }
 
 pub fn drawing_hint(outlook: Outlook, player: Party, map: WardMap) -> Text {
-  found = mapmaker.best_single_change(outlook, player, map) else {
+  found = changes.best_single_change(outlook, player, map) else {
     kinds = if map.limit is none { "block" } else { "block or swap" }
     return "No single {kinds} improves this map, but moving several might.\n"
   }

@@ -1,4 +1,5 @@
 import ./census { Census }
+import ./changes { best_single_change }
 import ./clerk
 import ./samples { limit_of, outlook_of }
 import ./trends
@@ -9,8 +10,7 @@ test "the search never returns a worse map than it was given" (seed: Int, party:
   outlook = outlook_of(seed)
   start = clerk.make_draft(edit rng)
   improved = improve(outlook, party, start, steps, edit rng)
-  expect strategy.secured_lead(outlook, party, improved)
-    >= strategy.secured_lead(outlook, party, start)
+  expect secured_lead(outlook, party, improved) >= secured_lead(outlook, party, start)
 }
 
 test "however short the search, it does better if a hint would" (seed: Int, party: Party) {
@@ -19,48 +19,7 @@ test "however short the search, it does better if a hint would" (seed: Int, part
   start = clerk.make_draft(edit rng)
   if best_single_change(outlook, party, start) is none { return }
   improved = improve(outlook, party, start, each(0, 5), edit rng)
-  expect strategy.secured_lead(outlook, party, improved)
-    > strategy.secured_lead(outlook, party, start)
-}
-
-test "a suggested change is one block, and is an improvement" (seed: Int, party: Party) {
-  var rng = random.new(seed)
-  outlook = outlook_of(seed)
-  map = clerk.make_draft(edit rng)
-  found = best_single_change(outlook, party, map) else return
-  :assign(block, ward) = found.change else panic("there are no swaps without a limit")
-  var expected = copy map.layout
-  expected.ward_of[block] = ward
-  expect found.map.layout == expected
-  expect strategy.secured_lead(outlook, party, found.map)
-    > strategy.secured_lead(outlook, party, map)
-}
-
-test "under a limit, no block or swap does better than the suggested change" (
-  seed: Int,
-  party: Party,
-) {
-  outlook = outlook_of(seed)
-  var rng = random.new(seed)
-  map = clerk.make_draft(edit rng, limit_of(seed, each(10, 30)))
-  var layouts = List<Layout>()
-  for block in grid.all_blocks {
-    for other in grid.all_blocks {
-      var layout = copy map.layout
-      layout.ward_of[block] = map.layout.ward_of[other]
-      layouts.push_unique(layout)
-      layout.ward_of[other] = map.layout.ward_of[block]
-      layouts.push_unique(layout)
-    }
-  }
-
-  suggested = best_single_change(outlook, party, map)?.map else map
-  expect layouts.has(suggested.layout) and suggested.limit == map.limit
-  for layout in layouts {
-    rival = WardMap.accept(layout, map.limit) catch _ { continue }
-    expect strategy.secured_lead(outlook, party, rival)
-      <= strategy.secured_lead(outlook, party, suggested)
-  }
+  expect secured_lead(outlook, party, improved) > secured_lead(outlook, party, start)
 }
 
 test "under a limit, the shortest search takes a swap if no single block would gain" {
@@ -96,6 +55,5 @@ test "the best mend is as near and as good with the city upside down" (
   turned_mend =
     best_mend(turned, :otters, turned_draft, Limit { ..rule, census: Census(turned.city) })
   expect draft.moves_to(mend.layout) == turned_draft.moves_to(turned_mend.layout)
-  expect strategy.secured_lead(outlook, :otters, mend)
-    == strategy.secured_lead(turned, :otters, turned_mend)
+  expect secured_lead(outlook, :otters, mend) == secured_lead(turned, :otters, turned_mend)
 }
