@@ -2,17 +2,17 @@
 // clerk goes by the limit and the dice, and is never shown the parties or the trends.
 import random { Rng }
 import ./limit { Limit }
-import ./surveyor { has_limit_asked }
+import ./surveyor { is_limit_asked }
 import ./walk
 import ./ward_map { WardMap }
 
 // Returns a random map. It keeps the limit that's asked for, widened if it has to be.
 pub fn make_draft(edit rng: Rng, asked: Limit? = none) -> WardMap {
-  claim has_limit_asked(result, asked)
+  claim is_limit_asked(result.limit, asked)
 
   var map = surveyor.some_map(asked)
   for _ in 0..1500 {
-    invariant has_limit_asked(map, asked)
+    invariant is_limit_asked(map.limit, asked)
 
     if walk.nearby_map(map, edit rng) is some(next) { map = next }
   }

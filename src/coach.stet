@@ -6,7 +6,7 @@ import ./election { Seat }
 import ./forecast { Outlook }
 import ./grid { block_name }
 import ./limit { Limit }
-import ./mapmaker
+import ./mender
 import ./pairs { Pairs }
 import ./report { chance, pair_name, pair_names }
 import ./stakes { Merit }
@@ -101,10 +101,9 @@ pub fn drawing_hint(outlook: Outlook, player: Party, map: WardMap) -> Text {
 // Suggests the best of the nearest lawful maps, or is none unless the draft's only faults are its
 // households. A tight limit leaves so few lawful maps that the player might never find one.
 pub fn mending_hint(outlook: Outlook, player: Party, draft: Layout, limit: Limit?) -> Text? {
-  if ward_map.keeps_limit(draft, limit) { return none }
-  _ = WardMap.accept(draft) catch _ { return none }
+  if not ward_map.breaks_only_limit(draft, limit) { return none }
 
-  mended = mapmaker.best_mend(outlook, player, draft, limit)
+  mended = mender.best_mend_for_player(outlook, player, draft, limit)
   moved = draft.moves_to(mended.layout).with_noun("block", "blocks")
   reply = strategy.best_reply(outlook, player.rival(), mended)
   "Try map {mended.layout.letters()}.\n"

@@ -5,6 +5,7 @@ import ./clerk
 import ./forecast { Outlook }
 import ./limit { Limit }
 import ./mapmaker
+import ./mender
 import ./strategy
 import ./surveyor
 import ./ward_map { Districts, WardMap }
@@ -28,7 +29,7 @@ pub fn draw(
   asked: Limit? = none,
   inherited: Layout? = none,
 ) -> WardMap {
-  claim surveyor.has_limit_asked(result, asked)
+  claim surveyor.is_limit_asked(result.limit, asked)
 
   // It improves on the map that it inherits, or else on the clerk's draft, though the easy level
   // judges maps as if nobody would move.
@@ -36,7 +37,7 @@ pub fn draw(
     if level == :easy { Outlook { city: outlook.city, trends: [] } } else { outlook },
     party,
     if inherited is some(layout) {
-      mapmaker.mended_map(layout, asked)
+      mender.blind_mend_for_computer(layout, surveyor.limit_in_force(asked))
     } else {
       clerk.draft_and_dice(old rng, asked).0
     },
@@ -44,7 +45,7 @@ pub fn draw(
   )
 
   start = if inherited is some(layout) {
-    mapmaker.mended_map(layout, asked)
+    mender.blind_mend_for_computer(layout, surveyor.limit_in_force(asked))
   } else {
     clerk.make_draft(edit rng, asked)
   }

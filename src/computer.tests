@@ -153,8 +153,9 @@ test "the computer mends an inherited map, and gets no wider a limit than the cl
   inherited = clerk.make_draft(edit rng).layout
   map = draw(:normal, outlook, :wrens, edit rng, asked, inherited)
   expect map.limit == clerk.draft_and_dice(rng, asked).0.limit
+  mended = mender.blind_mend_for_computer(inherited, surveyor.limit_in_force(asked))
   expect strategy.secured_lead(outlook, :wrens, map)
-    >= strategy.secured_lead(outlook, :wrens, mapmaker.mended_map(inherited, asked))
+    >= strategy.secured_lead(outlook, :wrens, mended)
 }
 
 // The night's dice also post the trends, so they can't be swapped before the computer draws.

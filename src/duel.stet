@@ -13,7 +13,6 @@ import ./election { Seat }
 import ./forecast { Outlook }
 import ./guide
 import ./limit { Limit, Percent }
-import ./mapmaker
 import ./pairing_turn { PairingTurn }
 import ./pairs { Pairs }
 import ./picture
@@ -99,12 +98,8 @@ fn Duel.begin_election(edit self, role: Role, inherited: Layout?) {
   asked = @setup.limit_for(@outlook.city)
   @phase = match role {
     // The player does any mending, so the draft keeps its wards even if they're out of range.
-    :draw if inherited is some(layout) => {
-      mended = mapmaker.mended_map(layout, asked)
-      prove ward_map.is_pairing(mended.layout, mended.pairings[0])
-      prove ward_map.is_lawful_map(mended.layout, mended.limit)
-      :drawing(DrawingTurn(layout, mended.limit))
-    }
+    :draw if inherited is some(layout) =>
+      :drawing(DrawingTurn(layout, surveyor.limit_in_force(asked)))
     :draw => {
       draft = clerk.make_draft(edit @map_dice, asked)
       :drawing(DrawingTurn(draft.layout, draft.limit))

@@ -1,39 +1,16 @@
-// Drawing maps by local search. Each step shifts a border, and the new map is judged by the pairing
-// that the other side would do best to answer it with.
+// The computer's search for a better map. Each step shifts a border, and the new map is judged by
+// the pairing that the other side would do best to answer it with.
 import random { Rng }
 import ./changes { can_gain, is_better }
 import ./city { Party }
 import ./forecast { Outlook }
-import ./limit { Limit }
-import ./mender
 import ./strategy { secured_lead }
-import ./surveyor
 import ./walk
-import ./ward_map { WardMap, is_lawful_map }
-import ./wards { Layout }
+import ./ward_map { WardMap }
 
 // The search starts out willing to lose about this many seats in a step. From 0.15 to 0.6 did about
 // as well as each other in trials.
 const first_temperature = 0.3
-
-// Returns an earlier election's map, mended if it's out of range now. The limit is widened only as
-// it would be for a new map, and never to spare this one.
-pub fn mended_map(inherited: Layout, asked: Limit?) -> WardMap {
-  claim surveyor.has_limit_asked(result, asked)
-  claim if is_lawful_map(inherited, result.limit) { result.layout == inherited }
-
-  limit = if asked is some(wanted) { surveyor.tightest_map(wanted).limit } else { none }
-  mender.nearest_map(inherited, limit)
-}
-
-// Of the nearest lawful maps, returns the first that secures the largest lead. This is advice for
-// the player. The computer starts from `mended_map`, which takes no notice of the parties.
-pub fn best_mend(outlook: Outlook, mapmaker: Party, draft: Layout, limit: Limit?) -> WardMap {
-  claim result.limit == limit
-
-  mends = mender.nearest_maps(draft, limit, wants_all: true)
-  mends.max_by(map => secured_lead(outlook, mapmaker, map)) else panic("there's always a mend")
-}
 
 // Apart from its letters, the map is better than the draft, or else it's a draft that no single
 // change would improve.

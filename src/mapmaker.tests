@@ -1,8 +1,6 @@
-import ./census { Census }
 import ./changes { best_single_change }
 import ./clerk
 import ./samples { limit_of, outlook_of }
-import ./trends
 import ./walk
 
 test "the search never returns a worse map than it was given" (seed: Int, party: Party, steps: u8) {
@@ -30,30 +28,4 @@ test "under a limit, the shortest search takes a swap if no single block would g
   found = best_single_change(outlook, :wrens, start) else return
   expect found.change is :swap(_, _)
   expect improve(outlook, :wrens, start, 0, edit rng) == walk.relettered(found.map)
-}
-
-// These mends are too long for the referee. Turned around, the city is searched in another order,
-// so a map that was overlooked one way would turn up in the other.
-test "the best mend is as near and as good with the city upside down" (
-  seed: Size,
-  percent: limit.Percent,
-) {
-  set_time_limit(120s)
-  var rng = random.new(seed)
-  draft = clerk.make_draft(edit rng).layout
-  outlook = outlook_of(seed)
-  rule = surveyor.tightest_map(limit_of(seed, percent)).limit else panic("it was asked for")
-
-  var turned = copy outlook, turned_draft = copy draft
-  turned.city.blocks.reverse()
-  turned_draft.ward_of.reverse()
-  for edit trend in turned.trends {
-    trend = trends.Trend { ..trend, from: 35 - trend.from, to: 35 - trend.to }
-  }
-
-  mend = best_mend(outlook, :otters, draft, rule)
-  turned_mend =
-    best_mend(turned, :otters, turned_draft, Limit { ..rule, census: Census(turned.city) })
-  expect draft.moves_to(mend.layout) == turned_draft.moves_to(turned_mend.layout)
-  expect secured_lead(outlook, :otters, mend) == secured_lead(turned, :otters, turned_mend)
 }

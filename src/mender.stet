@@ -1,26 +1,44 @@
-// Mending a map whose wards have drifted out of range, by moving as few blocks as will do it. Like
-// the clerk, it goes by the number of households, and never by party or trends.
+// Mending a map whose wards have drifted out of range. A mend is a nearest lawful map, which gives
+// the fewest blocks to other wards. The search for those goes only by the number of households, and
+// the two ways in differ in how they choose among them. Some map has to keep the limit, as one does
+// in every election.
+import ./city { Party }
+import ./forecast { Outlook }
 import ./grid { block_count }
 import ./limit { Limit }
 import ./shapes
+import ./strategy { secured_lead }
 import ./ward_map { WardMap, is_lawful_map }
 import ./wards { Layout, Region, Ward, all_wards, ward_count }
 
-// Returns the lawful map that gives the fewest blocks to other wards. Some map has to keep the
-// limit, as one does in every election.
-pub fn nearest_map(layout: Layout, limit: Limit?) -> WardMap {
+// The computer starts from the first mend that's found. Like the clerk's draft, that mustn't depend
+// on the parties or the trends. A map that's lawful already is kept.
+pub fn blind_mend_for_computer(inherited: Layout, limit: Limit?) -> WardMap {
   claim result.limit == limit
-  claim if is_lawful_map(layout, limit) { result.layout == layout }
+  claim if is_lawful_map(inherited, limit) { result.layout == inherited }
 
-  WardMap.accept(layout, limit) catch _ { nearest_maps(layout, limit, wants_all: false)[0] }
+  WardMap.accept(inherited, limit) catch _ { nearest_maps(inherited, limit, at_most: 1)[0] }
 }
 
-// Returns all of the lawful maps that tie for nearest, or just the first. Each way of dividing the
-// city is there, though not with every choice of letters.
-pub fn nearest_maps(layout: Layout, limit: Limit?, wants_all: Bool) -> List<WardMap> {
+// The player's hint looks at the parties, and gives the first mend that secures the largest lead.
+pub fn best_mend_for_player(
+  outlook: Outlook,
+  player: Party,
+  draft: Layout,
+  limit: Limit?,
+) -> WardMap {
+  claim result.limit == limit
+
+  mends = nearest_maps(draft, limit)
+  mends.max_by(map => secured_lead(outlook, player, map)) else panic("there's always a mend")
+}
+
+// Returns the lawful maps that tie for nearest, and stops looking once it has `at_most`. Otherwise
+// each way of dividing the city is there, though not with every choice of letters.
+fn nearest_maps(layout: Layout, limit: Limit?, at_most: Size? = none) -> List<WardMap> {
   claim every map in result { map.limit == limit }
 
-  var search = Search(layout, limit, wants_all)
+  var search = Search(layout, limit, at_most)
   for moves in 0..=block_count {
     _ = search.divide(whole_city, moves)
     if not search.found.is_empty() { return search.found }
@@ -53,7 +71,7 @@ data NewWard { blocks: Blocks, letter: Ward? }
 
 type Search {
   limit: Limit?,
-  wants_all: Bool,
+  at_most: Size?,
   old_wards: List<Blocks>,
   choices: List<List<NewWard>>,  // those in range, under their first block
   made: List<NewWard>,
@@ -62,7 +80,7 @@ type Search {
 }
   claim every map in @found { map.limit == @limit }
 
-fn Search.new(layout: Layout, limit: Limit?, wants_all: Bool) -> Search {
+fn Search.new(layout: Layout, limit: Limit?, at_most: Size?) -> Search {
   old_wards = all_wards.map(ward => blocks_in(layout.region_of(ward)))
   var choices = List.filled(block_count, List<NewWard>())
   for shape in shapes.all_shapes() {
@@ -76,7 +94,7 @@ fn Search.new(layout: Layout, limit: Limit?, wants_all: Bool) -> Search {
     here.push(NewWard { blocks, letter: none })
   }
 
-  Search { limit, wants_all, old_wards, choices, made: [], dead_ends: Map(), found: [] }
+  Search { limit, at_most, old_wards, choices, made: [], dead_ends: Map(), found: [] }
 }
 
 // Tries each ward that the first of the remaining blocks could be in. A block counts as a move as
@@ -112,7 +130,7 @@ fn Search.divide(edit self, rest: Rest, moves: Int) -> Bool {
     @made.push(ward)
     if @divide(next, moves - moved) { has_room = true }
     _ = @made.pop()
-    if not @wants_all and not @found.is_empty() { break }
+    if @found.size == @at_most { break }
   }
 
   // Pairing depends on the earlier wards too, so only a lack of room rules the rest out for good.

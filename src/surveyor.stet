@@ -23,17 +23,29 @@ pub spec fn is_widened_as_needed(limit: Limit, asked: Limit) -> Bool {
 }
 
 // There's a limit just if one was asked for, and it's no wider than a lawful map needs.
-pub spec fn has_limit_asked(map: WardMap, asked: Limit?) -> Bool {
+pub spec fn is_limit_asked(limit: Limit?, asked: Limit?) -> Bool {
   if asked is some(wanted) {
-    map.limit is some(limit) and is_widened_as_needed(limit, wanted)
+    limit is some(rule) and is_widened_as_needed(rule, wanted)
   } else {
-    map.limit is none
+    limit is none
   }
+}
+
+// The limit that an inherited map is held to. It's widened just as it would be for a new map, and
+// never to spare that one. The only way to learn how far that is, is to find a map that keeps it.
+pub fn limit_in_force(asked: Limit?) -> Limit? {
+  claim is_limit_asked(result, asked)
+  claim any layout: Layout { is_lawful_map(layout, result) }
+
+  map = some_map(asked)
+  prove is_pairing(map.layout, map.pairings[0])
+  prove is_lawful_map(map.layout, map.limit)
+  map.limit
 }
 
 // Returns a lawful map, and always the same one for the same limit.
 pub fn some_map(asked: Limit?) -> WardMap {
-  claim has_limit_asked(result, asked)
+  claim is_limit_asked(result.limit, asked)
 
   if asked is some(limit) { return tightest_map(limit) }
   strips = Layout.parse("AAABBB CCCDDD EEEFFF GGGHHH IIIJJJ KKKLLL") else panic("it's a layout")

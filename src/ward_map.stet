@@ -62,6 +62,13 @@ pub fn keeps_limit(layout: Layout, limit: Limit?) -> Bool {
   wards.all_wards.all(ward => range_fault(layout, ward, limit) is none)
 }
 
+// Some ward is out of range, but the layout would be lawful if there were no limit.
+pub fn breaks_only_limit(layout: Layout, limit: Limit?) -> Bool {
+  if keeps_limit(layout, limit) { return false }
+  _ = WardMap.accept(layout, limit: none) catch _ { return false }
+  true
+}
+
 // Fails with the first fault that it finds. The limit comes last, so that it hides no other fault.
 pub fn WardMap.accept(layout: Layout, limit: Limit? = none) -> WardMap {
   claim succeeds == is_lawful_map(layout, limit)

@@ -1,4 +1,4 @@
-import ./samples { ladder, layout_of, unpairable }
+import ./samples { ladder, layout_of, limit_of, uneven, unpairable }
 
 test "wards of 2, 3 and 4 blocks are accepted" {
   layout = layout_of("AABBBB CCCDDD EEEFFF GGGHHH IIIJJJ KKKLLL")
@@ -15,6 +15,13 @@ test "a ward that's too small, too large, missing or in pieces is refused" {
 
 test "a map of good wards is refused if they can't all be paired" {
   expect WardMap.accept(layout_of(unpairable)) fails :cannot_be_paired
+}
+
+test "a layout breaks only the limit if it has no fault but its households" {
+  tight = limit_of(2, 10)
+  expect breaks_only_limit(layout_of(uneven), tight)
+  expect not breaks_only_limit(layout_of(uneven), none)
+  expect not breaks_only_limit(each(ladder(), layout_of(unpairable)), tight)
 }
 
 test "districts need every ward to be paired with a neighbor" {
