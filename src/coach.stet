@@ -2,16 +2,14 @@
 import ./changes
 import ./city { Party }
 import ./computer { Level }
-import ./election { Seat }
 import ./forecast { Outlook }
 import ./grid { block_name }
 import ./limit { Limit }
 import ./mender
 import ./pairs { Pairs }
 import ./report { chance, pair_name, pair_names }
-import ./stakes { Merit }
+import ./stakes { Chances, Stakes }
 import ./strategy
-import ./trends
 import ./ward_map { Districts, WardMap }
 import ./wards { Layout, ward_name }
 
@@ -26,53 +24,6 @@ pub fn review_map(outlook: Outlook, player: Party, districts: Districts) -> Text
   ways = districts.map.pairings.size.with_noun("pairing", "pairings")
   "The {player.rival().title} weighed {ways}, and chose {pair_names(districts.pairs)}.\n"
     + "You can expect {expectation(outlook, player, districts)}.\n"
-}
-
-// Sets the player's pairing beside the one that the computer anticipated, and the best there was.
-// `earlier` has the first election's seats, if this is the second.
-pub fn review_pairing(
-  outlook: Outlook,
-  player: Party,
-  earlier: [Seat],
-  level: Level,
-  chosen: Districts,
-) -> Text {
-  proved require trends.can_follow(outlook.city, outlook.trends) and outlook.city.is_countable()
-
-  anticipated = computer.pair(level, outlook, player, chosen.map).pairs
-  var text = "The {player.rival().title} drew this map expecting "
-  text += if anticipated == chosen.pairs { "just that pairing" } else { pair_names(anticipated) }
-  text += ".\nYou can expect {expectation(outlook, player, chosen)}.\n"
-  text + judgment(outlook, player, earlier, chosen)
-}
-
-fn judgment(outlook: Outlook, player: Party, earlier: [Seat], chosen: Districts) -> Text {
-  proved require trends.can_follow(outlook.city, outlook.trends) and outlook.city.is_countable()
-  claim if result.starts_with("No pairing") and not earlier.is_empty() {
-    stakes.is_likeliest_to_win(outlook, player, earlier, chosen)
-  }
-
-  best = stakes.best_pairing(outlook, player, earlier, chosen.map, Pairs())
-  top = stakes.merit(outlook, player, earlier, best)
-  own = stakes.merit(outlook, player, earlier, chosen)
-  if own == top { return "No pairing had better odds than yours.\n" }
-
-  "The best was {pair_names(best.pairs)}, for {expectation(outlook, player, best)}.\n"
-    + chances_missed(top, own, outlook.night_count())
-}
-
-// It's empty if the best pairing only had a larger expected lead.
-fn chances_missed(top: Merit, own: Merit, nights: Int) -> Text {
-  (ending, its, yours) = if top.duels_won > own.duels_won {
-    ("winning", top.duels_won, own.duels_won)
-  } else if top.duels_drawn > own.duels_drawn {
-    ("drawing", top.duels_drawn, own.duels_drawn)
-  } else {
-    return ""
-  }
-
-  "Its chance of {ending} the duel was {chance(its, nights)}, "
-    + "and yours was {chance(yours, nights)}.\n"
 }
 
 // Shows the strongest answer to a map that the player is still drawing.
@@ -112,23 +63,56 @@ pub fn mending_hint(outlook: Outlook, player: Party, draft: Layout, limit: Limit
 }
 
 // Suggests a pair from a best pairing, choosing the one that keeps most of the player's pairs.
-pub fn pairing_hint(
-  outlook: Outlook,
-  player: Party,
-  earlier: [Seat],
-  map: WardMap,
-  so_far: Pairs,
-) -> Text {
-  proved require trends.can_follow(outlook.city, outlook.trends) and outlook.city.is_countable()
-  claim if result.starts_with("No pairing") and not earlier.is_empty() {
-    map.districts(so_far) is some(chosen)
-      and stakes.is_likeliest_to_win(outlook, player, earlier, chosen)
+pub fn pairing_hint(stakes: Stakes, map: WardMap, so_far: Pairs) -> Text {
+  // Any answer but a suggestion means that the pairing can't be beaten. It's put this way around so
+  // that rewording the answers can break the proof, but can't leave the claim saying nothing.
+  claim if not result.starts_with("Try ") {
+    map.districts(so_far) is some(chosen) and stakes.is_likeliest_to_win(chosen)
   }
 
-  best = stakes.best_pairing(outlook, player, earlier, map, so_far)
+  best = stakes.best_pairing(map, so_far)
   if best.pairs == so_far { return "No pairing has better odds than this one.\n" }
 
   missing = best.pairs.list().filter(pair => not so_far.list().has(pair))
   (one, other) = missing.first() else panic("the best pairing isn't the player's")
   "Try {pair_name(one, other)}.\n"
+}
+
+// Sets the player's pairing beside the one that the computer anticipated, and the best there was.
+pub fn review_pairing(stakes: Stakes, level: Level, chosen: Districts) -> Text {
+  anticipated = computer.pair(level, stakes.outlook, stakes.player, chosen.map).pairs
+  var text = "The {stakes.player.rival().title} drew this map expecting "
+  text += if anticipated == chosen.pairs { "just that pairing" } else { pair_names(anticipated) }
+  text += ".\nYou can expect {expectation(stakes.outlook, stakes.player, chosen)}.\n"
+  text + judgment(stakes, chosen)
+}
+
+fn judgment(stakes: Stakes, chosen: Districts) -> Text {
+  // Unless it names a better pairing, there's none. This is the same way around as the hint's
+  // claim.
+  claim if not result.starts_with("The best was ") { stakes.is_likeliest_to_win(chosen) }
+
+  best = stakes.best_pairing(chosen.map, Pairs())
+  top = stakes.merit(best)
+  own = stakes.merit(chosen)
+  if own == top { return "No pairing had better odds than yours.\n" }
+
+  seats = expectation(stakes.outlook, stakes.player, best)
+  text = "The best was {pair_names(best.pairs)}, for {seats}.\n"
+  (some(its), some(yours)) = (top.chances, own.chances) else return text
+  text + chances_missed(its, yours, stakes.outlook.night_count())
+}
+
+// It's empty if the best pairing only had a larger expected lead.
+fn chances_missed(top: Chances, own: Chances, nights: Int) -> Text {
+  (ending, its, yours) = if top.won > own.won {
+    ("winning", top.won, own.won)
+  } else if top.drawn > own.drawn {
+    ("drawing", top.drawn, own.drawn)
+  } else {
+    return ""
+  }
+
+  "Its chance of {ending} the duel was {chance(its, nights)}, "
+    + "and yours was {chance(yours, nights)}.\n"
 }

@@ -205,7 +205,8 @@ test "the referee agrees with a longer mend too" {
 // Advice on pairing.
 
 test "a review of a pairing names a better one, if there was one" {
-  expect review_pairing(outlook(), :otters, [], :hard, rungs()) == """
+  stakes = Stakes(outlook(), :otters, :seats)
+  expect review_pairing(stakes, :hard, rungs()) == """
     The Wrens drew this map expecting AB CE DF GH IK JL.
     You can expect 2.00 seats to their 2.00.
     The best was AB CE DF GH IK JL, for 3.00 seats to their 1.00.
@@ -213,7 +214,7 @@ test "a review of a pairing names a better one, if there was one" {
     """
 
   best = strategy.best_reply(outlook(), :otters, rungs().map)
-  expect review_pairing(outlook(), :otters, [], :hard, best) == """
+  expect review_pairing(stakes, :hard, best) == """
     The Wrens drew this map expecting just that pairing.
     You can expect 3.00 seats to their 1.00.
     No pairing had better odds than yours.
@@ -222,10 +223,10 @@ test "a review of a pairing names a better one, if there was one" {
 }
 
 test "chances of the duel are compared exactly, and then rounded down" {
-  top = Merit { duels_won: 6, duels_drawn: 0, edge: 0 }
-  expect chances_missed(top, Merit { ..top, duels_won: 5, duels_drawn: 620 }, 625)
+  top = Chances { won: 6, drawn: 0 }
+  expect chances_missed(top, Chances { won: 5, drawn: 620 }, 625)
     == "Its chance of winning the duel was <1%, and yours was <1%.\n"
-  expect chances_missed(Merit { ..top, duels_drawn: 619 }, top, 625)
+  expect chances_missed(Chances { ..top, drawn: 619 }, top, 625)
     == "Its chance of drawing the duel was 99%, and yours was 0%.\n"
 }
 
@@ -246,7 +247,7 @@ test "the options and the review are for the player's party and the chosen level
   expect duel.respond("options") == turn.options(outlook_in(duel), player)
 
   districts = turn.map.districts(turn.map.pairings[0]) else panic("it's lawful")
-  review = review_pairing(outlook_in(duel), player, [], :easy, districts)
+  review = review_pairing(Stakes(outlook_in(duel), player, :seats), :easy, districts)
   expect play_turn(edit duel).starts_with(review)
 }
 

@@ -17,6 +17,7 @@ import ./pairing_turn { PairingTurn }
 import ./pairs { Pairs }
 import ./picture
 import ./report
+import ./stakes { Stakes }
 import ./surveyor
 import ./trends { Move, Trend }
 import ./ward_map { Districts, WardMap }
@@ -243,8 +244,7 @@ fn Duel.obey(edit self, order: Command) -> Text {
       :pair(wanted) => turn.join(wanted)
       :keyword(:undo) => turn.undo()
       :keyword(:options) => return turn.options(@outlook, @setup.player)
-      :keyword(:hint) =>
-        return coach.pairing_hint(@outlook, @setup.player, @seats, turn.map, turn.pairs)
+      :keyword(:hint) => return @pairing_hint(turn)
       :keyword(:done) => return @answer_pairing(turn.finish())
       :blank => {}
       else => fail Refusal { message: "You're pairing wards now, as in AB. Type help for more." }
@@ -272,6 +272,14 @@ fn Duel.drawing_hint(self, turn: DrawingTurn) -> Text {
   coach.drawing_hint(@outlook, @setup.player, turn.finish())
 }
 
+fn Duel.pairing_hint(self, turn: PairingTurn) -> Text {
+  coach.pairing_hint(@stakes(), turn.map, turn.pairs)
+}
+
+fn Duel.stakes(self) -> Stakes {
+  Stakes(@outlook, @setup.player, if @seats.is_empty() { :seats } else { :duel(@seats) })
+}
+
 fn Duel.answer_map(edit self, map: WardMap) -> Text {
   proved require is_in_force(map.limit, @setup, @outlook.city)
 
@@ -283,7 +291,7 @@ fn Duel.answer_map(edit self, map: WardMap) -> Text {
 fn Duel.answer_pairing(edit self, districts: Districts) -> Text {
   proved require is_in_force(districts.map.limit, @setup, @outlook.city)
 
-  review = coach.review_pairing(@outlook, @setup.player, @seats, @setup.level, districts)
+  review = coach.review_pairing(@stakes(), @setup.level, districts)
   review + "\n" + @hold_election(districts)
 }
 
