@@ -44,7 +44,8 @@ pub type Duel {
   setup: Setup,
   outlook: Outlook,
   phase: Phase,
-  seats: List<Seat>,  // from the elections so far
+  seats: List<Seat>,   // from the elections so far
+  inherited: Layout?,  // the map that this election started from, unless that was the clerk's
 
   // Maps have dice of their own, so that a seed gives the same nights however the duel is played,
   // and the computer never holds the dice that decide them.
@@ -64,41 +65,36 @@ pub type Duel {
 pub fn Duel.new(setup: Setup) -> Duel {
   claim begins_duel(result, setup)
 
-  var city_dice = random.stream(setup.seed, 0)
-  outlook = Outlook { city: City.generate(edit city_dice), trends: [] }
-  var duel = Duel {
-    setup,
-    outlook,
-    phase: :over,
-    seats: [],
-    city_dice,
-    map_dice: random.stream(setup.seed, 1),
-  }
-
-  duel.begin_election(setup.first_role, inherited: none)
-  duel
+  var city_dice = random.stream(setup.seed, 0), map_dice = random.stream(setup.seed, 1)
+  city = City.generate(edit city_dice)
+  outlook = Outlook { city, trends: trends.post(city, edit city_dice) }
+  phase = setup.new_turn(setup.first_role, outlook, none, edit map_dice)
+  Duel { setup, outlook, phase, seats: [], inherited: none, city_dice, map_dice }
 }
 
-pub fn Duel.is_over(self) -> Bool { @phase is :over }
+fn Duel.begin_second_election(edit self, voted: Layout) {
+  proved require @phase is :interval(districts, _) and districts.map.layout == voted
+  claim @setup == old @setup and reverses_roles(old self, self)
 
-fn Duel.rival(self) -> Party { @setup.player.rival() }
-
-fn Duel.begin_election(edit self, role: Role, inherited: Layout?) {
-  claim posts_trends(self, old @city_dice) and begins_election(self, role, inherited, old @map_dice)
-  claim @setup == old @setup and @outlook.city == old @outlook.city and @seats == old @seats
-
+  @inherited = if @setup.inherits { voted } else { none }
   @outlook.trends = trends.post(@outlook.city, edit @city_dice)
-  asked = @setup.limit_for(@outlook.city)
-  @phase = match role {
+  role: Role = if @setup.first_role == :draw { :pair } else { :draw }
+  @phase = @setup.new_turn(role, @outlook, @inherited, edit @map_dice)
+}
+
+// The player's turn in an election, with the draft or the computer's map that it starts from.
+fn Setup.new_turn(self, role: Role, outlook: Outlook, inherited: Layout?, edit dice: Rng) -> Phase {
+  asked = @limit_for(outlook.city)
+  match role {
     // The player does any mending, so the draft keeps its wards even if they're out of range.
     :draw if inherited is some(layout) =>
       :drawing(DrawingTurn(layout, surveyor.limit_in_force(asked)))
     :draw => {
-      draft = clerk.make_draft(edit @map_dice, asked)
+      draft = clerk.make_draft(edit dice, asked)
       :drawing(DrawingTurn(draft.layout, draft.limit))
     }
     :pair => {
-      map = computer.draw(@setup.level, @outlook, @rival(), edit @map_dice, asked, inherited)
+      map = computer.draw(@level, outlook, @player.rival(), edit dice, asked, inherited)
       :pairing(PairingTurn(map))
     }
   }
@@ -108,6 +104,13 @@ fn Duel.begin_election(edit self, role: Role, inherited: Layout?) {
 fn Setup.limit_for(self, city: City) -> Limit? {
   Limit { census: Census(city), percent: try @limit }
 }
+
+pub fn Duel.is_over(self) -> Bool { @phase is :over }
+
+// It's true until that election's votes have been counted.
+fn Duel.is_first_election(self) -> Bool { @seats.is_empty() }
+
+fn Duel.rival(self) -> Party { @setup.player.rival() }
 
 pub fn Duel.respond(edit self, line: Str) -> Text {
   // Votes are counted after the move, in the districts that were agreed, and then the roles
@@ -165,9 +168,8 @@ fn Duel.obey(edit self, order: Command) -> Text {
     }
     :interval(districts, _) => {
       if order is not :blank | :keyword(:done) { return guide.interval_commands }
-      inherited: Layout? = if @setup.inherits { districts.map.layout } else { none }
-      @begin_election(if @setup.first_role == :draw { :pair } else { :draw }, inherited)
-      return @briefing(inherited)
+      @begin_second_election(districts.map.layout)
+      return @briefing()
     }
     :over => {}
   }
@@ -177,8 +179,7 @@ fn Duel.obey(edit self, order: Command) -> Text {
 
 fn Duel.drawing_hint(self, turn: DrawingTurn) -> Text {
   // Any other turn begins with a lawful draft, which `undo` can bring back.
-  is_inherited = @setup.inherits and not @seats.is_empty()
-  if is_inherited
+  if @inherited is not none
       and coach.mending_hint(@outlook, @setup.player, turn.draft, turn.limit) is some(hint) {
     return hint
   }
@@ -191,7 +192,7 @@ fn Duel.pairing_hint(self, turn: PairingTurn) -> Text {
 }
 
 fn Duel.stakes(self) -> Stakes {
-  Stakes(@outlook, @setup.player, if @seats.is_empty() { :seats } else { :duel(@seats) })
+  Stakes(@outlook, @setup.player, if @is_first_election() { :seats } else { :duel(@seats) })
 }
 
 fn Duel.answer_map(edit self, map: WardMap) -> Text {
@@ -215,6 +216,7 @@ fn Duel.hold_election(edit self, districts: Districts) -> Text {
   claim @seats.size > old @seats.size
   claim reports_election(old self, districts, self, result)
 
+  is_first = @is_first_election()
   evening = election.count(districts, @outlook.city)
   moves = trends.roll(@outlook.trends, edit @city_dice)
   @outlook = Outlook { city: trends.after_moves(@outlook.city, moves), trends: [] }
@@ -229,7 +231,6 @@ fn Duel.hold_election(edit self, districts: Districts) -> Text {
   prove text.contains(report.returns(seats, evening))
   prove text.contains(report.seats_and_votes(seats))
 
-  is_first = @seats.is_empty()
   @seats.extend(seats)
   if is_first {
     text += guide.interval_commands

@@ -5,6 +5,7 @@ part of duel
 spec fn stands_still(before: Duel, after: Duel) -> Bool {
   after.outlook == before.outlook
     and after.seats == before.seats
+    and after.inherited == before.inherited
     and identical(after.city_dice, before.city_dice)
     and identical(after.map_dice, before.map_dice)
     and match after.phase {
@@ -120,7 +121,7 @@ spec fn posts_trends(duel: Duel, city_dice: Rng) -> Bool {
 // inherited, and the city and trends that the player is shown. Nothing else has touched those dice.
 spec fn begins_election(duel: Duel, role: Role, inherited: Layout?, map_dice: Rng) -> Bool {
   asked = duel.setup.limit_for(duel.outlook.city)
-  match role {
+  duel.inherited == inherited and match role {
     :draw if inherited is some(layout) => {
       duel.phase is :drawing(turn)
         and turn.draft == layout

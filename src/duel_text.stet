@@ -7,23 +7,23 @@ pub fn Duel.opening(self) -> Text {
   "WARDS THAT DRIFT OVERNIGHT (city {@setup.seed}, {@setup.level.name})\n\n{@rules()}\n"
     + "You lead the {@setup.player.title}, with {votes.of(@setup.player)} households. "
     + "The computer's {@rival().title} have {votes.of(@rival())}.\n"
-    + "{report.tie_break(@outlook.city)}\n{@briefing(inherited: none)}"
+    + "{report.tie_break(@outlook.city)}\n{@briefing()}"
 }
 
-fn Duel.briefing(self, inherited: Layout?) -> Text {
+fn Duel.briefing(self) -> Text {
   task = if @phase is :drawing(_) {
     "You draw the wards, and the {@rival().title} will pair them."
   } else {
     "The {@rival().title} have drawn the wards, and you pair them."
   }
 
-  ordinal = if @seats.is_empty() { "FIRST" } else { "SECOND" }
-  "{ordinal} ELECTION. {task}\n{@origin_of_draft(inherited)}\n{@show()}\n{@help()}"
+  ordinal = if @is_first_election() { "FIRST" } else { "SECOND" }
+  "{ordinal} ELECTION. {task}\n{@origin_of_draft()}\n{@show()}\n{@help()}"
 }
 
-fn Duel.origin_of_draft(self, inherited: Layout?) -> Text {
+fn Duel.origin_of_draft(self) -> Text {
   match @phase {
-    :drawing(turn) if inherited is some(layout) => {
+    :drawing(turn) if @inherited is some(layout) => {
       origin = "Your draft is the map from the first election.\n"
       if ward_map.keeps_limit(layout, turn.limit) { return origin }
       origin + "It's out of range now, and has to be mended. Type hint to see how.\n"
@@ -32,7 +32,7 @@ fn Duel.origin_of_draft(self, inherited: Layout?) -> Text {
       unseen = if @setup.limit is none { "the voters" } else { "parties or trends" }
       "The city clerk has made you a draft, without looking at {unseen}.\n"
     }
-    :pairing(turn) if inherited is some(layout) => {
+    :pairing(turn) if @inherited is some(layout) => {
       origin = "They started from your map.\n"
       if ward_map.keeps_limit(layout, turn.map.limit) { return origin }
       origin + "It was out of range by now, so they mended it first.\n"
