@@ -134,47 +134,65 @@ fn Duel.obey(edit self, order: Command) -> Text {
   claim obeys(old self, order, self)
 
   match order {
-    :keyword(:show) => return @show()
-    :keyword(:census) => return @census()
-    :keyword(:help) => return @help()
-    :keyword(:rules) => return @rules()
+    :keyword(:show) => @show()
+    :keyword(:census) => @census()
+    :keyword(:help) => @help()
+    :keyword(:rules) => @rules()
     :keyword(:quit) => {
       @phase = :over
-      return "You've left the duel.\n"
+      "You've left the duel.\n"
     }
-    else => {}
+    else => match @phase {
+      :drawing(_) => @obey_while_drawing(order)
+      :pairing(_) => @obey_while_pairing(order)
+      :interval(voted, _) => @obey_between_elections(order, voted.map.layout)
+      :over => ""
+    }
   }
+}
 
-  match edit @phase {
-    :drawing(turn) => match order {
-      :assign(ward, blocks) => turn.assign(ward, blocks)
-      :swap(one, other) => turn.redraw(turn.draft.swapping(one, other))
-      :replace(layout) => turn.redraw(layout)
-      :keyword(:undo) => turn.undo()
-      :keyword(:test) => return coach.preview(@outlook, @setup.player, turn.finish())
-      :keyword(:hint) => return @drawing_hint(turn)
-      :keyword(:done) => return @answer_map(turn.finish())
-      :blank => {}
-      else => fail Refusal { message: "You're drawing wards now, as in C b2. Type help for more." }
-    }
-    :pairing(turn) => match order {
-      :pair(wanted) => turn.join(wanted)
-      :keyword(:undo) => turn.undo()
-      :keyword(:options) => return turn.options(@outlook, @setup.player)
-      :keyword(:hint) => return @pairing_hint(turn)
-      :keyword(:done) => return @answer_pairing(turn.finish())
-      :blank => {}
-      else => fail Refusal { message: "You're pairing wards now, as in AB. Type help for more." }
-    }
-    :interval(districts, _) => {
-      if order is not :blank | :keyword(:done) { return guide.interval_commands }
-      @begin_second_election(districts.map.layout)
-      return @briefing()
-    }
-    :over => {}
+fn Duel.obey_while_drawing(edit self, order: Command) -> Text {
+  proved require @phase is :drawing(_)
+
+  :drawing(turn) = edit @phase else panic("the player is drawing")
+  match order {
+    :assign(ward, blocks) => turn.assign(ward, blocks)
+    :swap(one, other) => turn.redraw(turn.draft.swapping(one, other))
+    :replace(layout) => turn.redraw(layout)
+    :keyword(:undo) => turn.undo()
+    :keyword(:test) => return coach.preview(@outlook, @setup.player, turn.finish())
+    :keyword(:hint) => return @drawing_hint(turn)
+    :keyword(:done) => return @answer_map(turn.finish())
+    :blank => {}
+    else => fail Refusal { message: "You're drawing wards now, as in C b2. Type help for more." }
   }
 
   @show()
+}
+
+fn Duel.obey_while_pairing(edit self, order: Command) -> Text {
+  proved require @phase is :pairing(_)
+
+  :pairing(turn) = edit @phase else panic("the player is pairing")
+  match order {
+    :pair(wanted) => turn.join(wanted)
+    :keyword(:undo) => turn.undo()
+    :keyword(:options) => return turn.options(@outlook, @setup.player)
+    :keyword(:hint) => return @pairing_hint(turn)
+    :keyword(:done) => return @answer_pairing(turn.finish())
+    :blank => {}
+    else => fail Refusal { message: "You're pairing wards now, as in AB. Type help for more." }
+  }
+
+  @show()
+}
+
+fn Duel.obey_between_elections(edit self, order: Command, voted: Layout) -> Text {
+  proved require @phase is :interval(districts, _) and districts.map.layout == voted
+
+  if order is not :blank | :keyword(:done) { return guide.interval_commands }
+  @begin_second_election(voted)
+  @briefing()
 }
 
 fn Duel.drawing_hint(self, turn: DrawingTurn) -> Text {
