@@ -4,8 +4,6 @@ import ./grid { block_count }
 import ./ward_map { Districts }
 import ./wards { Ward, ward_count }
 
-pub const seat_count = ward_count / 2
-
 // The result in the district that two wards make. A seat with no winner is vacant.
 pub data Seat { one: Ward, other: Ward, votes: Votes, winner: Party? }
 

@@ -19,7 +19,7 @@ pub fn pair_names(pairs: Pairs) -> Text {
 
 fn right(text: Str, width: Size) -> Text { text.pad_start(width) }
 
-pub fn percent(part: Int, whole: Int) -> Text { "{(100.0 * F64(part) / F64(whole)).to_fixed(1)}%" }
+fn percent(part: Int, whole: Int) -> Text { "{(100.0 * F64(part) / F64(whole)).to_fixed(1)}%" }
 
 fn route(trend: Trend) -> Text { "{block_name(trend.from)} → {block_name(trend.to)}" }
 

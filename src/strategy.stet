@@ -71,7 +71,7 @@ pub fn Edges.new(outlook: Outlook, party: Party, map: WardMap) -> Edges {
   edges
 }
 
-pub fn best_districts(map: WardMap, edges: Edges) -> Districts {
+fn best_districts(map: WardMap, edges: Edges) -> Districts {
   claim result.map == map
 
   // No lawful pairing is overlooked.
