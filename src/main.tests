@@ -98,3 +98,20 @@ test "a whole duel ends with the second election's results, and then those of bo
       """)
   })
 }
+
+const readme: Str = embed "../README.md"
+
+test "the README's first duel goes as it's shown" with scenarios {
+  with_game(() => {
+    played = run_command("--seed 2", input: "AE BC DF GH IL JK\ndone\n\nhint\nD d1\ndone\n")
+    example = readme.cut_text("    tmp/main --seed 2\n").1?.cut_text("\n## ").0
+      else panic("the README has its example")
+    shown = example.lines().filter_map(line => line.strip_prefix("    "))
+    expect shown.last() == "The Wrens win the duel, 6 seats to 5."
+
+    var rest = played.stdout[..]
+    for line in shown {
+      rest = rest.cut_text("{line}\n").1 else panic("{line} isn't printed there")
+    }
+  })
+}
