@@ -244,8 +244,8 @@ The order of play:
   same leads and trends as the computer goes by. A test reads the boards, the moves and the tables
   of whole duels, and counts the votes and the households again with code of its own.
 - `--inherit` changes nothing that's printed in the first election, apart from the rules.
-- The rest of the game doesn't crash or hang, including the search for a lawful map and the mending
-  of one, and no answer takes over two seconds.
+- The game as a whole doesn't crash or hang, even in the search for a lawful map or the mending of
+  one, and no answer takes over two seconds.
 
 The computer:
 
