@@ -103,6 +103,8 @@ fn Stakes.likeliest_pairings(self, earlier: [Seat], map: WardMap) -> List<Pairs>
   })
 
   best = choices.max_by(each => each.chances) else panic("a map has a pairing")
+
+  // Chances are compared by their wins first, and every pairing is a choice.
   prove every each in choices { each.chances.won <= best.chances.won }
   prove every at, each in choices { each.pairs == map.pairings[at] }
   prove every each in choices {

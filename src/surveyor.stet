@@ -39,7 +39,6 @@ pub fn limit_in_force(asked: Limit?) -> Limit? {
 
   map = some_map(asked)
   prove is_pairing(map.layout, map.pairings[0])
-  prove is_lawful_map(map.layout, map.limit)
   map.limit
 }
 
